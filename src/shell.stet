@@ -1,0 +1,55 @@
+// The egg's damage, and the cracks that record where it came from.
+
+// A catch is gentle if the egg's speed, as the catcher sees it, is no more than this.
+pub const gentle_speed = 2000
+
+// Above that, each step of this size costs one point, and so does a part of a step.
+const speed_per_point = 150
+pub const breaking_damage = 100
+
+// One clumsy catch, and how far from the start it happened.
+pub data Crack { distance: Int, damage: Int }
+
+pub type Shell { pub readonly damage: Size = 0, pub readonly cracks: List<Crack> = [] }
+  // The cracks account for all of the damage.
+  claim @damage == @cracks.sum(crack => crack.damage)
+  claim every crack in @cracks { crack.damage > 0 }
+  // Damage never falls, and a crack never heals.
+  claim every method {
+    @damage >= old @damage and (old @cracks).is_prefix_of(@cracks)
+  }
+
+pub fn Shell.new() -> Shell { Shell {} }
+
+pub fn Shell.is_broken(self) -> Bool { @damage >= breaking_damage }
+
+pub fn catch_damage(speed_difference: Size) -> Size {
+  claim (result == 0) == (speed_difference <= gentle_speed)
+
+  max(speed_difference - gentle_speed, 0).ceil_div(speed_per_point)
+}
+
+// A better match never costs more, and one that's clearly worse always does, unless it's gentle
+// too.
+pub proof fn damage_rises_with_the_difference(better: Size, worse: Size) {
+  require better <= worse
+
+  claim catch_damage(better) <= catch_damage(worse)
+  claim if worse > gentle_speed and worse >= better + speed_per_point {
+    catch_damage(better) < catch_damage(worse)
+  }
+}
+
+pub fn Shell.absorb_catch(edit self, speed_difference: Size, distance: Int) {
+  claim @damage == old @damage + catch_damage(speed_difference)
+  claim if speed_difference <= gentle_speed {
+    @cracks == old @cracks
+  } else {
+    @cracks == old @cracks + [Crack { distance, damage: catch_damage(speed_difference) }]
+  }
+
+  damage = catch_damage(speed_difference)
+  if damage == 0 { return }
+  @cracks.push(Crack { distance, damage })
+  @damage += damage
+}
