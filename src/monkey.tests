@@ -1,0 +1,78 @@
+fn resting() -> Monkey {
+  Monkey.new(Bough { root: Vector { x: 1000, y: 4000 }, length: 5000, stiffness: 18 })
+}
+
+// Lets time pass, and returns the height of its feet at each tick.
+fn Monkey.wait(edit self, ticks: Int) -> List<Int> {
+  var heights = List<Int>()
+  for _ in 0..ticks {
+    @tick()
+    heights.push(@feet().y)
+  }
+
+  heights
+}
+
+test "a monkey's weight bends its bough, which then holds still" {
+  var monkey = resting()
+  expect monkey.feet().y == 3723
+  expect monkey.wait(60).all(height => height == 3723)
+}
+
+test "it runs until the tip, where the bough bends twice as far" {
+  var monkey = resting()
+  monkey.steer(:right)
+  _ = monkey.wait(4)
+  expect monkey.velocity().x == 4000
+  _ = monkey.wait(200)
+  expect monkey.x == 6000 and monkey.velocity().x == 0
+  expect 540 <= monkey.bough.sag <= 570
+}
+
+test "the opposite arrow stops it, and a second press turns it around" {
+  var monkey = resting()
+  monkey.steer(:right)
+  _ = monkey.wait(20)
+  monkey.steer(:left)
+  _ = monkey.wait(4)
+  expect monkey.speed == 0
+  monkey.steer(:left)
+  _ = monkey.wait(4)
+  expect monkey.speed == -4000
+}
+
+test "a press dips the bough, which springs back past its rest and settles" {
+  var monkey = resting()
+  rest = monkey.feet().y
+  monkey.steer(:down)
+  _ = monkey.wait(8)
+  expect monkey.velocity().y < -2500
+
+  heights = monkey.wait(200)
+  expect heights.any(height => height < rest - 1000) and heights.any(height => height > rest + 250)
+  expect (monkey.feet().y - rest).abs() < 20
+}
+
+test "a leap can't be repeated in the air, and its landing dips the bough" {
+  var monkey = resting(), eager = resting()
+  rest = monkey.feet().y
+  monkey.steer(:up)
+  eager.steer(:up)
+  expect monkey.wait(10) == eager.wait(10)
+  eager.steer(:up)
+
+  heights = monkey.wait(60)
+  expect heights == eager.wait(60)
+  expect heights.any(height => height > rest + 1000)
+  expect heights.min() == rest - 380
+  expect monkey.footing is :perched
+}
+
+test "a leap from a rising bough goes higher" {
+  var plain = resting(), sprung = resting()
+  sprung.steer(:down)
+  _ = sprung.wait(30)
+  plain.steer(:up)
+  sprung.steer(:up)
+  expect sprung.wait(60).max() is some(high) and plain.wait(60).all(height => height + 500 < high)
+}
