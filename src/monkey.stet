@@ -14,6 +14,10 @@ const gravity = 7500
 // How far its hands are above its feet.
 pub const hand_height = 1250
 
+// Its upward reach is short, so that it doesn't grab a throw that's meant to pass overhead.
+const reach_above = 500
+const reach_sideways = 1000
+
 // Loads on the bough.
 const weight = 5000
 const press_load = 21_000
@@ -52,6 +56,10 @@ pub fn Monkey.hands(self) -> Vector { @feet().plus(Vector { x: 0, y: hand_height
 
 pub fn Monkey.velocity(self) -> Vector {
   Vector { x: @speed, y: if @footing is :airborne(_, rise) { rise } else { @bough.rise } }
+}
+
+pub fn Monkey.can_reach(self, point: Vector) -> Bool {
+  (point.x - @x).abs() <= reach_sideways and @feet().y <= point.y <= @hands().y + reach_above
 }
 
 pub fn Monkey.is_pressing(self) -> Bool { @press_ticks_left > 0 }

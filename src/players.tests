@@ -1,0 +1,60 @@
+// Players for the tests. They use only the game's keys, and only what its screen shows.
+import ./flight { Aim, Flight }
+import ./motion { Vector, ticks_per_second }
+import ./relay { Relay }
+import ./troop { squared_gap }
+
+pub fn set_aim(edit relay: Relay, aim: Aim) {
+  while relay.aim.forward < aim.forward { relay.steer(:right) }
+  while relay.aim.forward > aim.forward { relay.steer(:left) }
+  while relay.aim.upward < aim.upward { relay.steer(:up) }
+  while relay.aim.upward > aim.upward { relay.steer(:down) }
+}
+
+// Aims at a spot `lead` ahead of the monkey that's `places` further along.
+pub fn aim_at(edit relay: Relay, places: Size, lead: Int, forward: Int) {
+  target = relay.troop[relay.player + places].hands().plus(Vector { x: lead, y: 0 })
+  holder = relay.troop[relay.player]
+  aims = List.filled_by(33, notch => Aim { forward, upward: notch - 4 })
+  best = aims.min_by(aim => {
+    velocity = aim.velocity().plus(holder.velocity())
+    squared_gap(Flight { position: holder.hands(), velocity }.path(), target)
+  })
+
+  set_aim(edit relay, best else panic("there's always an aim"))
+}
+
+pub fn wait(edit relay: Relay, seconds: Int) {
+  for _ in 0..seconds * ticks_per_second { relay.tick() }
+}
+
+// How the catcher plays: it may run as the egg comes overhead, and dip as it arrives.
+pub type Technique = stand | run | run_and_dip
+
+pub fn throw_and_catch(edit relay: Relay, technique: Technique) {
+  relay.throw()
+  var has_dipped = false
+  while relay.egg is :flying(flight) {
+    hands = relay.troop[relay.player].hands()
+    if technique is not :stand and flight.position.x >= hands.x - 500 { relay.steer(:right) }
+
+    // A dip lasts half a second, so it's timed by how fast the egg falls, and not by distance.
+    is_arriving = flight.position.y + flight.velocity.y / 6 < hands.y + 500
+    if technique is :run_and_dip and not has_dipped and flight.velocity.y < 0 and is_arriving {
+      relay.steer(:down)
+      has_dipped = true
+    }
+
+    relay.tick()
+  }
+}
+
+pub fn pass_standing(edit relay: Relay) {
+  aim_at(edit relay, places: 1, lead: 0, forward: 16)
+  throw_and_catch(edit relay, :stand)
+}
+
+pub fn pass_running(edit relay: Relay) {
+  aim_at(edit relay, places: 1, lead: 2000, forward: 16)
+  throw_and_catch(edit relay, :run)
+}

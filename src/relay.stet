@@ -1,0 +1,90 @@
+// One run of the game: who has the egg, who the player is, and what a throw and a catch do.
+import random
+import ./flight { Aim, Direction, Flight }
+import ./monkey { Monkey }
+import ./motion { Vector, meter }
+import ./shell { Shell, catch_damage }
+import ./troop { extend_to, nearest_to, squared_gap }
+
+// The troop goes on this far past the egg, which is further than any throw.
+const lookahead = 100 * meter
+
+pub type Loss = cracked | dropped
+
+// The player is the holder or the catcher. There's only room here for one holder.
+pub type Egg = held | flying(Flight) | lost(Loss, Vector)
+
+pub type Relay {
+  pub readonly troop: List<Monkey>,
+  // The monkey that the player controls, which is the holder while the egg is held.
+  pub readonly player: Size = 0,
+  pub readonly egg: Egg = :held,
+  pub readonly aim: Aim = Aim {},
+  pub readonly shell: Shell = Shell.new(),
+  // The score, which is the furthest from the start that the egg has been caught.
+  pub readonly distance: Int = 0,
+  rng: random.Rng,
+}
+  claim @player < @troop.size
+
+// What a throw would do now.
+pub data Plan { path: List<Flight>, receiver: Size }
+
+pub fn Relay.new(seed: Int) -> Relay {
+  var troop = List<Monkey>(), rng = random.new(seed)
+  extend_to(edit troop, lookahead, edit rng)
+  Relay { troop, rng }
+}
+
+pub fn Relay.is_holding(self, monkey: Size) -> Bool { @egg is :held and monkey == @player }
+
+pub fn Relay.egg_position(self) -> Vector {
+  match @egg {
+    :held => @troop[@player].hands()
+    :flying(flight) => flight.position
+    :lost(_, position) => position
+  }
+}
+
+// The egg leaves with the thrower's own velocity too, so a bouncing bough bends the throw.
+pub fn Relay.plan(self) -> Plan? {
+  if @egg is not :held { return none }
+  holder = @troop[@player]
+  path =
+    Flight { position: holder.hands(), velocity: @aim.velocity().plus(holder.velocity()) }.path()
+  Plan { receiver: nearest_to(path, @troop, thrower: @player), path }
+}
+
+// An arrow aims while the egg is held, and moves the catcher while it flies.
+pub fn Relay.steer(edit self, direction: Direction) {
+  match @egg {
+    :held => @aim.nudge(direction)
+    :flying(_) => @troop[@player].steer(direction)
+    :lost(_, _) => {}
+  }
+}
+
+pub fn Relay.throw(edit self) {
+  plan = @plan() else return
+  @egg = :flying(plan.path[0])
+  @player = plan.receiver
+}
+
+pub fn Relay.tick(edit self) {
+  for edit monkey in @troop { monkey.tick() }
+  if @egg is :flying(flight) { @fly_to(flight.next()) }
+  extend_to(edit @troop, @egg_position().x + lookahead, edit @rng)
+}
+
+fn Relay.fly_to(edit self, flight: Flight) {
+  if @troop[@player].can_reach(flight.position) { return @catch_egg(flight) }
+  @egg = if flight.has_landed() { :lost(:dropped, flight.position) } else { :flying(flight) }
+}
+
+fn Relay.catch_egg(edit self, flight: Flight) {
+  edit catcher = @troop[@player]
+  @shell.absorb_catch(flight.velocity.distance(catcher.velocity()), catcher.x)
+  @distance = max(@distance, catcher.x)
+  @egg = if @shell.is_broken() { :lost(:cracked, catcher.hands()) } else { :held }
+  catcher.halt()
+}
