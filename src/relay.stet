@@ -1,5 +1,6 @@
 // One run of the game: who has the egg, who the player is, and what a throw and a catch do.
 import random
+import ./bird { Bird }
 import ./flight { Aim, Direction, Flight }
 import ./monkey { Monkey }
 import ./motion { Vector, meter }
@@ -9,7 +10,7 @@ import ./troop { extend_to, nearest_to, squared_gap }
 // The troop goes on this far past the egg, which is further than any throw.
 const lookahead = 100 * meter
 
-pub type Loss = cracked | dropped
+pub type Loss = cracked | dropped | reclaimed
 
 // The player is the holder or the catcher. There's only room here for one holder.
 pub type Egg = held | flying(Flight) | lost(Loss, Vector)
@@ -23,6 +24,9 @@ pub type Relay {
   pub readonly shell: Shell = Shell.new(),
   // The score, which is the furthest from the start that the egg has been caught.
   pub readonly distance: Int = 0,
+  pub readonly bird: Bird,
+  // The bird waits for the first throw.
+  pub readonly has_started: Bool = false,
   rng: random.Rng,
 }
   claim @player < @troop.size
@@ -33,7 +37,7 @@ pub data Plan { path: List<Flight>, receiver: Size }
 pub fn Relay.new(seed: Int) -> Relay {
   var troop = List<Monkey>(), rng = random.new(seed)
   extend_to(edit troop, lookahead, edit rng)
-  Relay { troop, rng }
+  Relay { bird: Bird.behind(troop[0].hands()), troop, rng }
 }
 
 pub fn Relay.is_holding(self, monkey: Size) -> Bool { @egg is :held and monkey == @player }
@@ -68,11 +72,13 @@ pub fn Relay.throw(edit self) {
   plan = @plan() else return
   @egg = :flying(plan.path[0])
   @player = plan.receiver
+  @has_started = true
 }
 
 pub fn Relay.tick(edit self) {
   for edit monkey in @troop { monkey.tick() }
   if @egg is :flying(flight) { @fly_to(flight.next()) }
+  if @has_started and @egg is not :lost(_, _) { @chase() }
   extend_to(edit @troop, @egg_position().x + lookahead, edit @rng)
 }
 
@@ -87,4 +93,11 @@ fn Relay.catch_egg(edit self, flight: Flight) {
   @distance = max(@distance, catcher.x)
   @egg = if @shell.is_broken() { :lost(:cracked, catcher.hands()) } else { :held }
   catcher.halt()
+}
+
+// She snatches the egg from a monkey's hands or out of the air.
+fn Relay.chase(edit self) {
+  egg = @egg_position()
+  @bird.chase(egg)
+  if @bird.gap_to(egg) == 0 { @egg = :lost(:reclaimed, egg) }
 }

@@ -76,3 +76,28 @@ test "enough clumsy catches break the egg, and each leaves a crack" {
   expect relay.shell.cracks.map(crack => crack.distance)
     == relay.troop[1..=relay.player].map(monkey => monkey.x)
 }
+
+test "the bird waits for the first throw" {
+  var relay = Relay.new(1)
+  wait(edit relay, 120)
+  expect relay.is_holding(0) and relay.bird == Relay.new(1).bird
+}
+
+test "the bird takes the egg back from a holder who dawdles, and the score stands" {
+  var relay = Relay.new(1)
+  pass_standing(edit relay)
+  wait(edit relay, 15)
+  expect relay.is_holding(1)
+  wait(edit relay, 10)
+  expect relay.egg is :lost(:reclaimed, _) and relay.distance == relay.troop[1].x
+}
+
+test "a good player who takes two seconds to aim gets a long way, but not away" {
+  var relay = Relay.new(each(0..5))
+  while relay.egg is :held {
+    wait(edit relay, 2)
+    if relay.egg is :held { pass_running(edit relay) }
+  }
+
+  expect relay.distance > 100 * meter and relay.egg is :lost(:reclaimed | :cracked, _)
+}

@@ -1,0 +1,31 @@
+// The egg's mother. She gets faster for as long as the chase lasts, so every run ends.
+import ./motion { Vector, approach, meter, per_tick, ticks_per_second }
+
+const head_start = 12 * meter
+const first_speed = 700
+
+// What she gains in each second of the chase.
+const acceleration = 15
+
+// She's never left far behind: past this gap, she also closes a quarter of the rest each second.
+const longest_gap = 16 * meter
+const climb_speed = 2500
+
+pub type Bird { pub readonly position: Vector, chase_ticks: Size = 0 }
+
+pub fn Bird.behind(egg: Vector) -> Bird {
+  Bird { position: egg.plus(Vector { x: -head_start, y: meter }) }
+}
+
+pub fn Bird.gap_to(self, egg: Vector) -> Int { egg.x - @position.x }
+
+pub fn Bird.chase(edit self, egg: Vector) {
+  @chase_ticks += 1
+  speed = first_speed + acceleration * @chase_ticks / ticks_per_second
+  hurry = max(@gap_to(egg) - longest_gap, 0) / 4
+  @position = Vector {
+    // She never overshoots.
+    x: min(@position.x + per_tick(speed + hurry), egg.x),
+    y: approach(@position.y, egg.y, per_tick(climb_speed)),
+  }
+}
