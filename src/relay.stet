@@ -12,7 +12,7 @@ const lookahead = 100 * meter
 
 pub type Loss = cracked | dropped | reclaimed
 
-// The player is the holder or the catcher. There's only room here for one holder.
+// A held egg is in the player's hands, and nothing else records a holder, so there can't be two.
 pub type Egg = held | flying(Flight) | lost(Loss, Vector)
 
 pub type Relay {
@@ -30,6 +30,24 @@ pub type Relay {
   rng: random.Rng,
 }
   claim @player < @troop.size
+  // Control moves only with a throw, so the egg never jumps from one holder to another.
+  claim every method {
+    @player == old @player or (old @egg is :held and @egg is :flying(_))
+  }
+  // Neither the damage nor the score ever falls, and no crack heals.
+  claim every method {
+    @shell.damage >= old @shell.damage and @distance >= old @distance
+  }
+  claim every method { (old @shell.cracks).is_prefix_of(@shell.cracks) }
+  // They change only as a flight ends, and not if the egg is dropped.
+  claim every method {
+    (@shell == old @shell and @distance == old @distance)
+      or (old @egg is :flying(_) and @egg is not :flying(_) and @egg is not :lost(:dropped, _))
+  }
+  // A lost egg stays lost.
+  claim every method {
+    if old @egg is :lost(_, _) { @egg == old @egg }
+  }
 
 // What a throw would do now.
 pub data Plan { path: List<Flight>, receiver: Size }
@@ -52,6 +70,24 @@ pub fn Relay.egg_position(self) -> Vector {
 
 // The egg leaves with the thrower's own velocity too, so a bouncing bough bends the throw.
 pub fn Relay.plan(self) -> Plan? {
+  claim (result is not none) == (@egg is :held)
+  claim if result is some(plan) {
+    plan.path.size > 0 and plan.path[0].position == @egg_position()
+  }
+
+  claim if result is some(plan) {
+    every i in 1..plan.path.size { plan.path[i] == plan.path[i - 1].next() }
+  }
+
+  claim if result is some(plan) { plan.receiver < @troop.size and plan.receiver != @player }
+  claim if result is some(plan) {
+    every other in 0..@troop.size {
+      other == @player
+        or squared_gap(plan.path, @troop[plan.receiver].hands())
+          <= squared_gap(plan.path, @troop[other].hands())
+    }
+  }
+
   if @egg is not :held { return none }
   holder = @troop[@player]
   path =
@@ -61,6 +97,8 @@ pub fn Relay.plan(self) -> Plan? {
 
 // An arrow aims while the egg is held, and moves the catcher while it flies.
 pub fn Relay.steer(edit self, direction: Direction) {
+  claim @egg == old @egg
+
   match @egg {
     :held => @aim.nudge(direction)
     :flying(_) => @troop[@player].steer(direction)
@@ -69,13 +107,33 @@ pub fn Relay.steer(edit self, direction: Direction) {
 }
 
 pub fn Relay.throw(edit self) {
+  claim if (old self).plan() is some(shown) {
+    @player == shown.receiver and @egg == :flying(shown.path[0])
+  }
+
   plan = @plan() else return
   @egg = :flying(plan.path[0])
   @player = plan.receiver
   @has_started = true
 }
 
+// Says what has to be true once the egg has flown this far, given the damage and score before.
+spec fn Relay.has_met(self, flight: Flight, damage: Int, distance: Int) -> Bool {
+  catcher = @troop[@player]
+  if catcher.can_reach(flight.position) {
+    @shell.damage == damage + catch_damage(flight.velocity.distance(catcher.velocity()))
+      and @distance == max(distance, catcher.x)
+      and @egg is not :flying(_)
+      and @egg is not :lost(:dropped, _)
+  } else {
+    @shell.damage == damage and @distance == distance and @egg is not :held
+  }
+}
+
 pub fn Relay.tick(edit self) {
+  claim if @egg is :flying(now) { old @egg is :flying(before) and now == before.next() }
+  claim if old @egg is :flying(before) { @has_met(before.next(), old @shell.damage, old @distance) }
+
   for edit monkey in @troop { monkey.tick() }
   if @egg is :flying(flight) { @fly_to(flight.next()) }
   if @has_started and @egg is not :lost(_, _) { @chase() }
@@ -83,11 +141,15 @@ pub fn Relay.tick(edit self) {
 }
 
 fn Relay.fly_to(edit self, flight: Flight) {
+  require @egg is :flying(_)
+
   if @troop[@player].can_reach(flight.position) { return @catch_egg(flight) }
   @egg = if flight.has_landed() { :lost(:dropped, flight.position) } else { :flying(flight) }
 }
 
 fn Relay.catch_egg(edit self, flight: Flight) {
+  require @egg is :flying(_)
+
   edit catcher = @troop[@player]
   @shell.absorb_catch(flight.velocity.distance(catcher.velocity()), catcher.x)
   @distance = max(@distance, catcher.x)
@@ -97,6 +159,8 @@ fn Relay.catch_egg(edit self, flight: Flight) {
 
 // She snatches the egg from a monkey's hands or out of the air.
 fn Relay.chase(edit self) {
+  require @egg is not :lost(_, _)
+
   egg = @egg_position()
   @bird.chase(egg)
   if @bird.gap_to(egg) == 0 { @egg = :lost(:reclaimed, egg) }
