@@ -1,0 +1,140 @@
+// Draws a run as a picture.
+import extra/tui { Color, Frame }
+import ./flight { Flight }
+import ./monkey { Monkey }
+import ./motion { Vector, meter }
+import ./picture { Picture }
+import ./relay { Relay }
+import ./sprites
+
+const pixel = 250  // in millimeters
+
+// The game is framed for this many pixels. A terminal with room for twice as many zooms in.
+const usual_width = 80
+const usual_height = 44
+
+const sky: Color = :rgb(14, 44, 52)
+const bark: Color = :rgb(128, 92, 56)
+const gold: Color = :rgb(255, 196, 40)
+const path_color: Color = :rgb(150, 215, 205)
+
+// A bough's trunk is this many pixels behind the part that's stood on.
+const trunk_offset = 7
+
+// The bottom left corner of the screen, in the forest's pixels.
+data Window { left: Int, bottom: Int }
+
+fn Window.x(self, x: Int) -> Int { x.floor_div(pixel) - @left }
+fn Window.y(self, y: Int) -> Int { y.floor_div(pixel) - @bottom }
+
+pub fn draw(edit frame: Frame, relay: Relay, camera: Vector) {
+  zoom = max(min(frame.columns / usual_width, frame.rows * 2 / usual_height), 1)
+  (width, height) = (frame.columns.ceil_div(zoom), (frame.rows * 2).ceil_div(zoom))
+  window = Window {
+    left: camera.x.floor_div(pixel) - min(width / 3, usual_width / 2),
+    // A screen that's too short for the whole forest keeps the player's bough in view.
+    bottom: (camera.y / pixel - height / 3).clamp(0, max(usual_height - height, 0)),
+  }
+
+  var picture = Picture.new(width, height, (_, _) => sky)
+  for monkey in relay.troop { draw_bough(edit picture, window, monkey) }
+  if relay.plan() is some(plan) {
+    draw_path(edit picture, window, plan.path)
+    draw_troop(edit picture, window, relay, highlighted: plan.receiver)
+    draw_pointer(edit picture, window, relay.troop[plan.receiver])
+  } else if relay.egg is :flying(flight) {
+    // The path stays on the screen, so that the catcher can see where to be.
+    draw_path(edit picture, window, flight.path())
+    draw_troop(edit picture, window, relay, highlighted: relay.player)
+  } else {
+    draw_troop(edit picture, window, relay, highlighted: none)
+  }
+
+  draw_bird(edit picture, window, relay)
+  draw_egg(edit picture, window, relay)
+  picture.paint(edit frame, zoom)
+}
+
+// The bough curves down from its trunk to the monkey's feet, and droops gently past them.
+fn draw_bough(edit picture: Picture, window: Window, monkey: Monkey) {
+  bough = monkey.bough
+  trunk = window.x(bough.root.x) - trunk_offset
+  feet = window.x(monkey.x) - 2 - trunk
+  tip = window.x(bough.tip_x()) - trunk
+  var previous = window.y(bough.root.y) - 1
+  for along in 0..=tip {
+    sag = if along < feet {
+      bough.sag * along * (along + feet) / (2 * feet * feet)
+    } else {
+      bough.sag + bough.sag * (along - feet) / (2 * tip)
+    }
+
+    y = window.y(bough.root.y - sag) - 1
+    thickness = if along < tip / 3 { 2 } else { 1 }
+    for row in (min(y, previous) + 1 - thickness)..=max(y, previous - 1) {
+      picture.dot(trunk + along, row, bark)
+    }
+
+    previous = y
+  }
+
+  picture.stamp(trunk + tip, previous - 1, sprites.leaves)
+}
+
+fn draw_path(edit picture: Picture, window: Window, path: [Flight]) {
+  for index, step in path {
+    // Counting from the end keeps the dots still as the egg moves along them.
+    if (path.size - index) % 5 != 0 { continue }
+    picture.dot(window.x(step.position.x), window.y(step.position.y), path_color)
+  }
+}
+
+fn draw_troop(edit picture: Picture, window: Window, relay: Relay, highlighted: Size?) {
+  for index, monkey in relay.troop {
+    (x, y) = (window.x(monkey.x), window.y(monkey.feet().y))
+    fur = if highlighted == index { some(gold) } else { none }
+    looks_back = relay.egg_position().x < monkey.x - meter
+    is_reaching = highlighted == index or relay.is_holding(index)
+    legs = legs_of(monkey)
+    hips = y + legs.size
+    picture.stamp(x - 4, y, legs, fur)
+    picture.stamp(x - 7, hips, sprites.body, fur)
+    picture.stamp(x - 4, hips + 3, if looks_back { sprites.head_left } else { sprites.head_right })
+    picture.stamp(x, hips, if is_reaching { sprites.arm_raised } else { sprites.arm_lowered }, fur)
+  }
+}
+
+// The pointer stays at the edge for a receiver who's off the screen.
+fn draw_pointer(edit picture: Picture, window: Window, receiver: Monkey) {
+  x = max(min(window.x(receiver.x) - 4, picture.width - 5), 0)
+  y = max(min(window.y(receiver.feet().y) + 9, picture.height - 3), 0)
+  picture.stamp(x, y, sprites.pointer)
+}
+
+fn legs_of(monkey: Monkey) -> [Str] {
+  if monkey.footing is :airborne(_, _) { return sprites.legs_apart }
+  if monkey.is_pressing() { return sprites.legs_crouching }
+  if monkey.speed == 0 { return sprites.legs_standing }
+  if monkey.x.floor_mod(meter) < meter / 2 { sprites.legs_apart } else { sprites.legs_together }
+}
+
+// Beyond two meters her distance is foreshortened, so that she's always looming at the edge.
+fn draw_bird(edit picture: Picture, window: Window, relay: Relay) {
+  bird = relay.bird.position
+  egg = relay.egg_position()
+  gap = relay.bird.gap_to(egg)
+  shown_gap = min(gap, 2 * meter + (gap - 2 * meter) / 5)
+  wings = if bird.x.floor_mod(400) < 200 { sprites.bird_wings_up } else { sprites.bird_wings_down }
+  picture.stamp(window.x(egg.x - shown_gap) - 15, window.y(bird.y) - 3, wings)
+}
+
+fn draw_egg(edit picture: Picture, window: Window, relay: Relay) {
+  position = relay.egg_position()
+  (x, y) = (window.x(position.x), window.y(position.y))
+  match relay.egg {
+    :lost(:dropped, _) => picture.stamp(x - 3, window.y(0), sprites.broken_egg)
+    :lost(:cracked, _) => picture.stamp(x, y - 2, sprites.broken_egg)
+    :held => picture.stamp(x + 1, y - 1, sprites.egg)
+    :flying(_) | :lost(:reclaimed, _) => picture.stamp(x - 1, y - 2, sprites.egg)
+  }
+}
