@@ -3,15 +3,15 @@ import extra/tui { Color, Frame, Style }
 
 // A sprite is rows of letters from top to bottom, and each letter names a color. A dot is clear.
 table ink(letter: u8) -> Color? {
-  'b'  => :rgb(176, 116, 66)   // fur
-  'd'  => :rgb(112, 68, 40)    // a capuchin's cap
+  'b'  => :rgb(190, 116, 46)   // fur
+  'd'  => :rgb(104, 44, 20)    // a capuchin's cap
   'f'  => :rgb(250, 222, 178)  // its face
   'k'  => :rgb(20, 16, 16)     // eyes
   'w'  => :rgb(255, 255, 250)  // shell
   's'  => :rgb(185, 220, 235)  // shell in shadow
   'y'  => :rgb(255, 208, 40)   // yolk and beak
-  'r'  => :rgb(232, 52, 48)    // feathers
-  'm'  => :rgb(160, 28, 52)    // dark feathers
+  'r'  => :rgb(236, 42, 38)    // feathers
+  'm'  => :rgb(156, 22, 40)    // dark feathers
   'g'  => :rgb(70, 160, 70)    // leaves
   else => none
 }

@@ -1,6 +1,7 @@
 // Draws a run as a picture.
 import extra/tui { Color, Frame }
 import ./flight { Flight }
+import ./forest
 import ./monkey { Monkey }
 import ./motion { Vector, meter }
 import ./picture { Picture }
@@ -13,8 +14,7 @@ const pixel = 250  // in millimeters
 const usual_width = 80
 const usual_height = 44
 
-const sky: Color = :rgb(14, 44, 52)
-const bark: Color = :rgb(128, 92, 56)
+const bark: Color = :rgb(134, 94, 44)
 const gold: Color = :rgb(255, 196, 40)
 const path_color: Color = :rgb(150, 215, 205)
 
@@ -36,7 +36,7 @@ pub fn draw(edit frame: Frame, relay: Relay, camera: Vector) {
     bottom: (camera.y / pixel - height / 3).clamp(0, max(usual_height - height, 0)),
   }
 
-  var picture = Picture.new(width, height, (_, _) => sky)
+  var picture = backdrop(width, height, window, relay.troop)
   for monkey in relay.troop { draw_bough(edit picture, window, monkey) }
   if relay.plan() is some(plan) {
     draw_path(edit picture, window, plan.path)
@@ -53,6 +53,16 @@ pub fn draw(edit frame: Frame, relay: Relay, camera: Vector) {
   draw_bird(edit picture, window, relay)
   draw_egg(edit picture, window, relay)
   picture.paint(edit frame, zoom)
+}
+
+fn backdrop(width: Size, height: Size, window: Window, troop: [Monkey]) -> Picture {
+  trunks = troop.map(monkey => window.x(monkey.bough.root.x) - trunk_offset)
+  is_trunk = List.filled_by(width, x => trunks.any(trunk => trunk - 2 <= x <= trunk))
+  Picture.new(
+    width,
+    height,
+    (x, y) => forest.color_at(x, window.left, y + window.bottom, is_trunk[x]),
+  )
 }
 
 // The bough curves down from its trunk to the monkey's feet, and droops gently past them.
