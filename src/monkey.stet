@@ -16,7 +16,10 @@ pub const hand_height = 1250
 
 // Its upward reach is short, so that it doesn't grab a throw that's meant to pass overhead.
 const reach_above = 500
-const reach_sideways = 1000
+const reach_ahead = 1000
+
+// This takes in its back and tail, so an egg that's seen to hit the monkey is caught.
+const reach_behind = 1500
 
 // Loads on the bough.
 const weight = 5000
@@ -59,7 +62,7 @@ pub fn Monkey.velocity(self) -> Vector {
 }
 
 pub fn Monkey.can_reach(self, point: Vector) -> Bool {
-  (point.x - @x).abs() <= reach_sideways and @feet().y <= point.y <= @hands().y + reach_above
+  -reach_behind <= point.x - @x <= reach_ahead and @feet().y <= point.y <= @hands().y + reach_above
 }
 
 pub fn Monkey.is_pressing(self) -> Bool { @press_ticks_left > 0 }

@@ -77,10 +77,10 @@ test "a leap from a rising bough goes higher" {
   expect sprung.wait(60).max() is some(high) and plain.wait(60).all(height => height + 500 < high)
 }
 
-test "it reaches a meter to each side, from its feet to just above its hands" {
+test "it reaches from its tail to a meter ahead, and from its feet to just above its hands" {
   monkey = resting()
-  for (x, y) in [(0, 3723), (2000, 5473)] { expect monkey.can_reach(Vector { x, y }) }
-  for (x, y) in [(-1, 4000), (2001, 4000), (1000, 3722), (1000, 5474)] {
+  for (x, y) in [(-500, 3723), (2000, 5473)] { expect monkey.can_reach(Vector { x, y }) }
+  for (x, y) in [(-501, 4000), (2001, 4000), (1000, 3722), (1000, 5474)] {
     expect not monkey.can_reach(Vector { x, y })
   }
 }
