@@ -5,6 +5,7 @@ import ./forest
 import ./monkey { Monkey }
 import ./motion { Vector, meter }
 import ./picture { Picture }
+import ./portrait
 import ./relay { Relay }
 import ./sprites
 
@@ -48,6 +49,16 @@ pub fn draw(edit frame: Frame, relay: Relay, camera: Vector) {
     draw_troop(edit picture, window, relay, highlighted: relay.player)
   } else {
     draw_troop(edit picture, window, relay, highlighted: none)
+  }
+
+  // On a small screen, the close-up would hide the game.
+  if width >= 60 and height >= 36 {
+    portrait.draw(
+      edit picture,
+      width - portrait.width - 2,
+      height - portrait.height - 2,
+      relay.shell.cracks,
+    )
   }
 
   draw_bird(edit picture, window, relay)
