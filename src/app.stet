@@ -1,4 +1,4 @@
-// What lies around a run: the camera, and starting again.
+// What lies around a run: the camera, the best score, and starting again.
 import ./motion { Vector }
 import ./relay { Relay }
 
@@ -6,6 +6,8 @@ pub type App {
   pub relay: Relay,
   // The spot that the screen is framed on.
   pub readonly camera: Vector,
+  // The furthest that any run has got since the program started.
+  pub readonly best: Int = 0,
   seed: Int,
 }
 
@@ -21,9 +23,10 @@ fn subject(relay: Relay) -> Vector {
 
 pub fn App.tick(edit self) {
   @relay.tick()
+  @best = max(@best, @relay.distance)
   target = subject(@relay)
   @camera = @camera.plus(Vector { x: (target.x - @camera.x) / 5, y: (target.y - @camera.y) / 5 })
 }
 
 // Starts a run in a new forest. The seed only names a forest, so it may wrap.
-pub fn App.restart(edit self) { self = App.new(@seed +% 1) }
+pub fn App.restart(edit self) { self = App { ..App.new(@seed +% 1), best: @best } }

@@ -10,6 +10,8 @@ pub data Vector { x: Int, y: Int }
 
 pub fn Vector.plus(self, other: Vector) -> Vector { Vector { x: @x + other.x, y: @y + other.y } }
 
+pub fn Vector.minus(self, other: Vector) -> Vector { Vector { x: @x - other.x, y: @y - other.y } }
+
 pub fn Vector.squared_distance(self, other: Vector) -> Int {
   claim result == (@x - other.x) * (@x - other.x) + (@y - other.y) * (@y - other.y)
 

@@ -15,6 +15,9 @@ pub type Loss = cracked | dropped | reclaimed
 // A held egg is in the player's hands, and nothing else records a holder, so there can't be two.
 pub type Egg = held | flying(Flight) | lost(Loss, Vector)
 
+// `slip` is the egg's velocity as its catcher saw it.
+pub data Catch { slip: Vector, damage: Size }
+
 pub type Relay {
   pub readonly troop: List<Monkey>,
   // The monkey that the player controls, which is the holder while the egg is held.
@@ -24,6 +27,7 @@ pub type Relay {
   pub readonly shell: Shell = Shell.new(),
   // The score, which is the furthest from the start that the egg has been caught.
   pub readonly distance: Int = 0,
+  pub readonly last_catch: Catch? = none,
   pub readonly bird: Bird,
   // The bird waits for the first throw.
   pub readonly has_started: Bool = false,
@@ -151,7 +155,13 @@ fn Relay.catch_egg(edit self, flight: Flight) {
   require @egg is :flying(_)
 
   edit catcher = @troop[@player]
-  @shell.absorb_catch(flight.velocity.distance(catcher.velocity()), catcher.x)
+  difference = flight.velocity.distance(catcher.velocity())
+  @shell.absorb_catch(difference, catcher.x)
+  @last_catch = Catch {
+    slip: flight.velocity.minus(catcher.velocity()),
+    damage: catch_damage(difference),
+  }
+
   @distance = max(@distance, catcher.x)
   @egg = if @shell.is_broken() { :lost(:cracked, catcher.hands()) } else { :held }
   catcher.halt()

@@ -5,6 +5,7 @@ import ./app { App }
 import ./flight { Direction }
 import ./motion { ticks_per_second }
 import ./scene
+import ./status
 
 table arrow_for(direction: Direction) -> Key {
   :left  => :left
@@ -24,7 +25,8 @@ pub fn show(edit app: App) {
   if ui.is_pressed(:char('r')) { app.restart() }
   if ui.is_pressed(:char('q')) { ui.quit() }
 
-  ui.label("Carried {app.relay.distance / 1000} m")
+  status.score_line(app.relay, app.best)
   ui.canvas((edit frame) => scene.draw(edit frame, app.relay, app.camera))
-  ui.label("Arrows aim and move, Space throws")
+  status.advice_line(app.relay)
+  if app.relay.egg is :lost(loss, _) { status.summary(app.relay, loss) }
 }

@@ -1,8 +1,10 @@
 // A Session runs the view with no terminal.
 import extra/tui { Frame }
 import ./flight { Aim }
+import ./players { aim_at }
 
 const up = "\x1b[A"
+const left = "\x1b[D"
 const right = "\x1b[C"
 
 type Screen { app: App, session: ui.Session }
@@ -28,6 +30,8 @@ fn Screen.wait(edit self, time: Duration) {
     _ = @render()
   }
 }
+
+fn Screen.shows(edit self, text: Str) -> Bool { @render().text().contains(text) }
 
 // Returns the columns in which the highlight's gold fur is drawn.
 fn Screen.gold_columns(edit self) -> List<Int> {
@@ -74,4 +78,21 @@ test "it draws on a terminal of any size" {
   screen.press(" ")
   screen.wait(100ms)
   expect screen.app.relay.egg is :flying(_)
+}
+
+test "a clumsy catch is reported, and the best score outlasts the run" {
+  var screen = Screen()
+  aim_at(edit screen.app.relay, places: 1, lead: 0, forward: 16)
+  screen.press(" ")
+  expect screen.shows("Speed gap")
+  screen.wait(3s)
+  damage = screen.app.relay.shell.damage
+  expect screen.shows("Carried 6 m   Damage {damage}/100") and screen.shows("Crack! +{damage}.")
+
+  screen.press("{left.repeat(12)} ")
+  screen.wait(6s)
+  expect screen.shows("Splat") and screen.shows("1 crack: +{damage} at 6m")
+
+  screen.press("r")
+  expect screen.shows("Carried 0 m   Damage 0/100") and screen.shows("Best 6 m")
 }

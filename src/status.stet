@@ -1,0 +1,105 @@
+// The words around the picture: the score, advice on catching, and how a run ended.
+import extra/term_ui as ui
+import extra/tui { Color, Run, Style }
+import ./motion { meter }
+import ./relay { Catch, Loss, Relay }
+import ./shell { Crack, breaking_damage, catch_damage }
+
+const bar_width = 10
+
+fn meters(length: Int) -> Text { "{length / meter} m" }
+
+fn plain(text: Str) -> Run { Run { text } }
+
+fn bold(text: Str, color: Color = :usual) -> Run {
+  Run { text, style: Style { color, bold: true } }
+}
+
+table color_of_catch(damage: Size) -> Color {
+  0      => :green
+  1..=10 => :yellow
+  else   => :red
+}
+
+pub fn score_line(relay: Relay, best: Int) {
+  damage = relay.shell.damage
+  filled = min(damage * bar_width / breaking_damage, bar_width)
+  gap = relay.bird.gap_to(relay.egg_position())
+  runs: List<Run> = [
+    bold(" Carried {meters(relay.distance)}"),
+    plain("   Damage {damage}/{breaking_damage} "),
+    bold("█".repeat(filled), :red),
+    plain("░".repeat(bar_width - filled)),
+    bold("   Bird {meters(gap)} behind", if gap < 5 * meter { :red } else { :usual }),
+    plain("   Best {meters(best)}"),
+  ]
+
+  ui.styled_text(runs, wraps: false)
+}
+
+pub fn advice_line(relay: Relay) {
+  runs: List<Run> = match relay.egg {
+    :held => [
+      if relay.last_catch is some(last) {
+        verdict(last)
+      } else {
+        bold(" Aim just over the gold monkey.")
+      },
+      plain("  Arrows aim, Space throws."),
+    ]
+    :flying(flight) => [
+      speed_gauge(flight.velocity.distance(relay.troop[relay.player].velocity())),
+      plain("   → run once it's overhead   ↓ dip   ↑ leap   ← stop"),
+    ]
+    :lost(_, _) => [plain(" R starts again, Q quits.")]
+  }
+
+  ui.styled_text(runs, wraps: false)
+}
+
+fn speed_gauge(difference: Size) -> Run {
+  bold(
+    " Speed gap {(F64(difference) / F64(meter)).to_fixed(1)} m/s",
+    color_of_catch(catch_damage(difference)),
+  )
+}
+
+// Names the larger part of the mismatch, so that the player knows what to try next.
+fn verdict(last: Catch) -> Run {
+  if last.damage == 0 { return bold(" A gentle catch!", :green) }
+  slip = last.slip
+  advice = if slip.x.abs() >= slip.y.abs() {
+    if slip.x > 0 { "It was going faster than you ran." } else { "You were outrunning it." }
+  } else {
+    if slip.y < 0 {
+      "It fell hard: dip ↓ just as it lands."
+    } else {
+      "It was climbing: leap ↑ with it."
+    }
+  }
+
+  bold(" Crack! +{last.damage}. {advice}", color_of_catch(last.damage))
+}
+
+table headline(loss: Loss) -> Str {
+  :cracked   => "One crack too many"
+  :dropped   => "Splat"
+  :reclaimed => "Mother has her egg back"
+}
+
+pub fn summary(relay: Relay, loss: Loss) {
+  ui.overlay(
+    :bottom_right,
+    width: :fixed(44),
+    () => ui.panel(headline(loss), padding: (1, 0), () => {
+      ui.label("You carried the egg {meters(relay.distance)}.", style: Style { bold: true })
+      ui.text(crack_record(relay.shell.cracks))
+    }),
+  )
+}
+
+fn crack_record(cracks: [Crack]) -> Text {
+  if cracks.is_empty() { return "No catch left a crack." }
+  entries = cracks.map(crack => "+{crack.damage} at {crack.distance / meter}m")
+  "{cracks.size.with_noun("crack", "cracks")}: {entries.join(", ")}"
+}
