@@ -1,6 +1,11 @@
-// What lies around a run: the camera, the best score, and starting again.
-import ./motion { Vector }
+// What lies around a run: the camera, the pace of time, the best score, and starting again.
+import ./motion { Vector, ticks_per_second }
 import ./relay { Relay }
+
+const tick_time = 1s / ticks_per_second
+
+// Time runs at half speed while the egg is this near the catcher's hands.
+const slow_motion_range = 2500
 
 pub type App {
   pub relay: Relay,
@@ -8,6 +13,7 @@ pub type App {
   pub readonly camera: Vector,
   // The furthest that any run has got since the program started.
   pub readonly best: Int = 0,
+  pub is_paused: Bool = false,
   seed: Int,
 }
 
@@ -19,6 +25,12 @@ pub fn App.new(seed: Int) -> App {
 // The camera follows the egg along, but not up and down.
 fn subject(relay: Relay) -> Vector {
   Vector { x: relay.egg_position().x, y: relay.troop[relay.player].bough.root.y }
+}
+
+pub fn App.time_per_tick(self) -> Duration {
+  :flying(flight) = @relay.egg else return tick_time
+  is_near = flight.position.distance(@relay.troop[@relay.player].hands()) <= slow_motion_range
+  if is_near { tick_time * 2 } else { tick_time }
 }
 
 pub fn App.tick(edit self) {

@@ -46,6 +46,7 @@ pub fn advice_line(relay: Relay) {
         bold(" Aim just over the gold monkey.")
       },
       plain("  Arrows aim, Space throws."),
+      plain(if relay.has_started { "" } else { "  P is for help." }),
     ]
     :flying(flight) => [
       speed_gauge(flight.velocity.distance(relay.troop[relay.player].velocity())),
@@ -79,6 +80,26 @@ fn verdict(last: Catch) -> Run {
   }
 
   bold(" Crack! +{last.damage}. {advice}", color_of_catch(last.damage))
+}
+
+const help = """
+  Holding the egg
+    ← →  throw slower or faster      ↑ ↓  higher or lower
+    Space throws, and you become the gold monkey.
+
+  Catching it: match its speed, or it cracks
+    →  run with it     ←  stop, and then run back
+    ↓  dip the branch under a steep lob     ↑  leap
+
+  P carries on, R starts again, Q quits.
+  """
+
+pub fn pause_help() {
+  ui.overlay(
+    :center,
+    width: :fixed(60),
+    () => ui.panel("Paused", padding: (1, 0), () => ui.text(help)),
+  )
 }
 
 table headline(loss: Loss) -> Str {

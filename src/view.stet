@@ -3,7 +3,6 @@ import extra/term_ui as ui
 import extra/tui { Key }
 import ./app { App }
 import ./flight { Direction }
-import ./motion { ticks_per_second }
 import ./scene
 import ./status
 
@@ -16,17 +15,27 @@ table arrow_for(direction: Direction) -> Key {
 
 // This runs again after every key or timer, so the state changes only inside a handler.
 pub fn show(edit app: App) {
-  if ui.every("tick", 1s / ticks_per_second) { app.tick() }
-  for direction in Direction.all {
-    if ui.is_pressed(arrow_for(direction)) { app.relay.steer(direction) }
-  }
-
-  if ui.is_pressed(:char(' ')) { app.relay.throw() }
-  if ui.is_pressed(:char('r')) { app.restart() }
-  if ui.is_pressed(:char('q')) { ui.quit() }
+  if not app.is_paused { play(edit app) }
+  if is_letter_pressed('p', 'P') { app.is_paused = not app.is_paused }
+  if is_letter_pressed('r', 'R') { app.restart() }
+  if is_letter_pressed('q', 'Q') { ui.quit() }
 
   status.score_line(app.relay, app.best)
   ui.canvas((edit frame) => scene.draw(edit frame, app.relay, app.camera))
   status.advice_line(app.relay)
   if app.relay.egg is :lost(loss, _) { status.summary(app.relay, loss) }
+  if app.is_paused { status.pause_help() }
+}
+
+fn play(edit app: App) {
+  if ui.every("tick", app.time_per_tick()) { app.tick() }
+  for direction in Direction.all {
+    if ui.is_pressed(arrow_for(direction)) { app.relay.steer(direction) }
+  }
+
+  if ui.is_pressed(:char(' ')) { app.relay.throw() }
+}
+
+fn is_letter_pressed(small: Char, capital: Char) -> Bool {
+  ui.is_pressed(:char(small)) or ui.is_pressed(:char(capital))
 }

@@ -96,3 +96,30 @@ test "a clumsy catch is reported, and the best score outlasts the run" {
   screen.press("r")
   expect screen.shows("Carried 0 m   Damage 0/100") and screen.shows("Best 6 m")
 }
+
+test "a pause stops time and the controls, until it's ended" {
+  var screen = Screen()
+  screen.press(" p")
+  before = screen.app.relay
+  screen.press("{right}{up} ")
+  screen.wait(2s)
+  expect screen.shows("Paused")
+  expect screen.app.relay.egg == before.egg and screen.app.relay.troop == before.troop
+  expect screen.app.relay.bird == before.bird
+
+  screen.press("P")
+  screen.wait(100ms)
+  expect not screen.shows("Paused") and screen.app.relay.egg != before.egg
+}
+
+test "time runs at half speed as the egg nears the catcher" {
+  var screen = Screen()
+  screen.press(" ")
+  screen.wait(510ms)
+  expect screen.app.relay.egg_position().x / 133 == 15  // It moves 133 mm in a tick.
+
+  screen.wait(700ms)
+  near = screen.app.relay.egg_position().x
+  screen.wait(400ms)
+  expect (screen.app.relay.egg_position().x - near) / 133 == 6
+}
