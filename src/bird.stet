@@ -7,8 +7,8 @@ const first_speed = 700
 // What she gains in each second of the chase.
 const acceleration = 15
 
-// She's never left far behind: past this gap, she also closes a quarter of the rest each second.
-const longest_gap = 16 * meter
+// She's never left far behind: past this gap, she also closes half of the rest each second.
+const longest_gap = 12 * meter
 const climb_speed = 2500
 
 pub type Bird { pub readonly position: Vector, chase_ticks: Size = 0 }
@@ -22,7 +22,7 @@ pub fn Bird.gap_to(self, egg: Vector) -> Int { egg.x - @position.x }
 pub fn Bird.chase(edit self, egg: Vector) {
   @chase_ticks += 1
   speed = first_speed + acceleration * @chase_ticks / ticks_per_second
-  hurry = max(@gap_to(egg) - longest_gap, 0) / 4
+  hurry = max(@gap_to(egg) - longest_gap, 0) / 2
   @position = Vector {
     // She never overshoots.
     x: min(@position.x + per_tick(speed + hurry), egg.x),

@@ -3,7 +3,7 @@ import extra/tui { Color, Frame, Style }
 
 // A sprite is rows of letters from top to bottom, and each letter names a color. A dot is clear.
 table ink(letter: u8) -> Color? {
-  'b'  => :rgb(190, 116, 46)   // fur
+  'b'  => :rgb(190, 110, 46)   // fur
   'd'  => :rgb(104, 44, 20)    // a capuchin's cap
   'f'  => :rgb(250, 222, 178)  // its face
   'k'  => :rgb(20, 16, 16)     // eyes

@@ -40,7 +40,7 @@ fn cracked_pixels(cracks: [Crack]) -> List<(Int, Int)> {
     var (x, y) = rng.choice(intact_pixels(pixels)) else break
     across = if x < width / 2 { 1 } else { -1 }
     var zigzag = 1
-    for _ in 0..crack.damage.ceil_div(2) {
+    for _ in 0..crack.damage.ceil_div(3) {
       if is_on_shell(x, y) { pixels.push_unique((x, y)) }
       if rng.chance(0.6) { zigzag = -zigzag }
       (x, y) = (x + across, y + zigzag)

@@ -86,9 +86,9 @@ test "the bird waits for the first throw" {
 test "the bird takes the egg back from a holder who dawdles, and the score stands" {
   var relay = Relay.new(1)
   pass_standing(edit relay)
-  wait(edit relay, 15)
+  wait(edit relay, 12)
   expect relay.is_holding(1)
-  wait(edit relay, 10)
+  wait(edit relay, 6)
   expect relay.egg is :lost(:reclaimed, _) and relay.distance == relay.troop[1].x
 }
 
