@@ -6,6 +6,9 @@ pub type Stiffness = Int where 14 <= it <= 22
 
 const damping = 3
 
+// It bends no further than this, which keeps the lowest bough off the ground.
+const deepest_sag = 2250
+
 pub data Bough {
   // The end nearest the trunk of the part that a monkey can stand on, when nothing bends it.
   root: Vector,
@@ -30,4 +33,5 @@ pub fn Bough.settle(edit self, load: Int) { (@sag, @rise) = (load / @stiffness, 
 pub fn Bough.tick(edit self, load: Int) {
   @rise += per_tick(@sag * @stiffness - load - @rise * damping)
   @sag -= per_tick(@rise)
+  if @sag > deepest_sag { (@sag, @rise) = (deepest_sag, 0) }
 }

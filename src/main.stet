@@ -14,7 +14,7 @@ data Options {
   seed: Int?,  // grow the same forest each time
 }
 
-Options is cli.Cli { seed as "--seed N" }
+Options is cli.Cli { seed as "SEED" }
 
 // How long the program has to finish after a signal such as SIGTERM.
 const time_to_stop = 5s

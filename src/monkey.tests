@@ -84,3 +84,17 @@ test "it reaches from its tail to a meter ahead, and from its feet to just above
     expect not monkey.can_reach(Vector { x, y })
   }
 }
+
+test "pumping the lowest, softest bough at its tip never touches the ground" {
+  var monkey = Monkey.new(Bough { root: Vector { x: 0, y: 2500 }, length: 4000, stiffness: 14 })
+  (period, presses, leaps) = (each(10..70), each(1, 10), each(false, true))
+
+  // The longest flight lasts about six seconds, and only a catcher can be steered.
+  for tick in 0..200 {
+    monkey.steer(:right)
+    if tick % period < presses { monkey.steer(:down) }
+    if leaps and tick % period == period / 2 { monkey.steer(:up) }
+    monkey.tick()
+    expect monkey.feet().y > 0
+  }
+}

@@ -101,3 +101,52 @@ test "a good player who takes two seconds to aim gets a long way, but not away" 
 
   expect relay.distance > 100 * meter and relay.egg is :lost(:reclaimed | :cracked, _)
 }
+
+test "even a player who takes no time to aim is caught in the end" {
+  var bird = Bird.behind(Vector { x: 0, y: 5000 }), egg = Vector { x: 0, y: 5000 }
+
+  // Nothing moves the egg faster than the hardest throw from a running monkey.
+  for _ in 0..30 * 60 * 20 {
+    egg.x += 11_000 / 30
+    bird.chase(egg)
+  }
+
+  expect bird.gap_to(egg) == 0
+}
+
+test "wherever the last catch was made, some throw reaches the next monkey" (
+  seed: Int,
+  lead: Lead,
+) {
+  var relay = Relay.new(seed)
+  aim_at(edit relay, places: 1, lead, forward: 16)
+  throw_and_catch(edit relay, :run)
+  if relay.egg is not :held { return }
+
+  holder = relay.player
+  wait(edit relay, 1)
+  pass_standing(edit relay)
+  expect relay.is_holding(holder + 1)
+}
+
+type Lead = Int where 0 <= it <= 4000
+type Move = steer(Direction) | throw | wait(Ticks)
+type Ticks = Int where 1 <= it <= 40
+
+test "no mashing of keys throws a monkey to the ground or out of the forest" (
+  seed: Int,
+  moves: List<Move>,
+) {
+  var relay = Relay.new(seed)
+  relay.throw()
+  for move in moves {
+    match move {
+      :steer(direction) => relay.steer(direction)
+      :throw => relay.throw()
+      :wait(ticks) => for _ in 0..ticks {
+        relay.tick()
+        expect 0 < relay.troop[relay.player].feet().y < 12 * meter
+      }
+    }
+  }
+}
