@@ -19,3 +19,21 @@
 6. Every clumsy catch leaves one crack, and the cracks add up to the damage.
 7. My score is how far the egg has been carried. It never falls, and a throw that nobody catches
    adds nothing.
+
+## Other rules
+- The thrower is never the receiver. Of two monkeys equally near the path, the one further from the
+  bird is picked.
+- Only the monkey that the player controls can catch, and it does so by itself once the egg is in
+  reach. The egg passes through branches and other monkeys.
+- A monkey keeps running until it's stopped, catches the egg or comes to the end of its branch. It
+  never falls off, and a holder can't be moved.
+- A throw takes on the thrower's velocity, so a bouncing branch bends it. The path shows that.
+- The aim carries over from one throw to the next.
+- A leap from a rising branch goes higher.
+- Time runs at half speed while the egg is within 2.5 m of the catcher's hands.
+- The catch that breaks the egg still scores, and its damage counts in full, even past 100.
+- The bird waits for the first throw, then keeps getting faster, and hurries when she's more than
+  12 m behind. She can take the egg in the air. She's drawn nearer than she is, to stay in sight,
+  and the top line has the true gap.
+- R starts in a new forest. The best score lasts until the program ends, and nothing is saved.
+- The close-up of the egg is left out on a terminal under 60 by 20.
