@@ -76,7 +76,9 @@ pub fn Relay.egg_position(self) -> Vector {
 pub fn Relay.plan(self) -> Plan? {
   claim (result is not none) == (@egg is :held)
   claim if result is some(plan) {
-    plan.path.size > 0 and plan.path[0].position == @egg_position()
+    plan.path.size > 0
+      and plan.path[0].position == @egg_position()
+      and plan.path[plan.path.size - 1].has_landed()
   }
 
   claim if result is some(plan) {
@@ -115,6 +117,8 @@ pub fn Relay.throw(edit self) {
     @player == shown.receiver and @egg == :flying(shown.path[0])
   }
 
+  claim if old @egg is not :held { @egg == old @egg }
+
   plan = @plan() else return
   @egg = :flying(plan.path[0])
   @player = plan.receiver
@@ -137,6 +141,8 @@ spec fn Relay.has_met(self, flight: Flight, damage: Int, distance: Int) -> Bool 
 pub fn Relay.tick(edit self) {
   claim if @egg is :flying(now) { old @egg is :flying(before) and now == before.next() }
   claim if old @egg is :flying(before) { @has_met(before.next(), old @shell.damage, old @distance) }
+  claim @shell.cracks.size
+    == old @shell.cracks.size + if @shell.damage > old @shell.damage { 1 } else { 0 }
 
   for edit monkey in @troop { monkey.tick() }
   if @egg is :flying(flight) { @fly_to(flight.next()) }
