@@ -1,13 +1,7 @@
 # Notes
 
 ## Open questions
-- **What is "the difference in speed"?** It's taken as how fast the egg moves as the catcher sees
-  it, so direction counts. Running at the egg as fast as it flies is a bad catch, not a perfect one.
-- **Does every catch do damage?** The spec calls some catches gentle, so those do none. Above that,
-  the damage rises with the difference.
-- **What ends a run?** The spec doesn't say. The egg breaks at 100 damage, or hits the ground, or
-  the bird reaches it.
-- **Does a throw count as "carried"?** It counts once it's caught.
+None.
 
 ## Rules that must always hold
 1. The egg never has two holders, and it changes hands only by a throw and a catch.
@@ -15,10 +9,13 @@
    egg's predicted path.
 3. The egg flies along the path that I was shown.
 4. The egg's damage is a whole number that never falls, and only a catch adds to it.
-5. Matching the egg's speed better never costs me more, and only a close match is free.
+5. Matching the egg's speed better never costs me more, and a catch is free just when it's within
+   2 m/s. The difference in speed counts direction: it's how fast the egg moves as the catcher sees
+   it.
 6. Every clumsy catch leaves one crack, and the cracks add up to the damage.
-7. My score is how far the egg has been carried. It never falls, and a throw that nobody catches
-   adds nothing.
+7. My score is how far the egg has been carried. It never falls, and a throw scores only once it's
+   caught.
+8. A run ends at 100 damage, on a drop, or when the bird reaches the egg.
 
 ## Other rules
 - The thrower is never the receiver. Of two monkeys equally near the path, the one further from the
