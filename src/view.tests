@@ -2,15 +2,17 @@
 import extra/tui { Frame }
 import ./flight { Aim }
 import ./players { aim_at }
+import ./screenshot { Screenshot, cap, gold }
 
 const up = "\x1b[A"
+const down = "\x1b[B"
 const left = "\x1b[D"
 const right = "\x1b[C"
 
-type Screen { app: App, session: ui.Session }
+type Screen { app: App, session: ui.Session, columns: Int }
 
-fn Screen.new(size: (Int, Int) = (80, 24)) -> Screen {
-  var screen = Screen { app: App.new(1), session: ui.Session.new(size) }
+fn Screen.new(size: (Int, Int) = (80, 24), seed: Int = 1) -> Screen {
+  var screen = Screen { app: App.new(seed), session: ui.Session.new(size), columns: size.0 }
   _ = screen.render()
   screen
 }
@@ -122,4 +124,85 @@ test "time runs at half speed as the egg nears the catcher" {
   near = screen.app.relay.egg_position().x
   screen.wait(400ms)
   expect (screen.app.relay.egg_position().x - near) / 133 == 6
+}
+
+// Returns the pixel, from the left of the picture, that's under the middle of a monkey's head.
+fn Screen.head_x(self, shot: Screenshot, monkey: Size) -> Int {
+  left_edge = @app.camera.x.floor_div(250) - min(@columns.ceil_div(shot.zoom) / 3, 40)
+  @app.relay.troop[monkey].x.floor_div(250) - 2 - left_edge
+}
+
+// Expects that the monkey is gold with the pointer just above it, and that nothing else is marked.
+fn Screen.expect_pointer(edit self, monkey: Size) {
+  shot = Screenshot(@render())
+  head = @head_x(shot, monkey)
+  expect shot.pointers().map(((x, _)) => x) == [head] and shot.edge_marks().is_empty()
+  tip = shot.pointers()[0].1
+  expect shot.color_at(head, tip - 2) == cap or shot.color_at(head, tip - 3) == cap
+  fur = shot.pixels_of(gold)
+  expect fur.size > 0 and fur.all(((x, y)) => head - 5 <= x <= head + 4 and y < tip)
+}
+
+// Expects a mark with these words at the edge, and that nothing points downward.
+fn Screen.expect_edge_mark(edit self, words: Str) {
+  shot = Screenshot(@render())
+  expect shot.pointers() == []
+  expect shot.edge_marks().map(((text, _)) => text) == [words]
+}
+
+// Returns the monkey that the player becomes.
+fn Screen.throw(edit self) -> Size {
+  @press(" ")
+  @app.relay.player
+}
+
+const hard_throw = right.repeat(4) + up.repeat(10)
+
+test "at the start, the second monkey has the pointer" {
+  var screen = Screen()
+  screen.expect_pointer(1)
+}
+
+test "a receiver who's out of view gets a mark at the edge, and nobody has the pointer" {
+  (more_keys, words, receiver) =
+    each(("", "20 m ▶", 3), ("{right.repeat(8)}{up.repeat(4)}", "28 m ▶", 4))
+  var screen = Screen()
+  screen.press("{hard_throw}{more_keys}")
+  screen.expect_edge_mark(words)
+  expect screen.gold_columns() == [] and screen.throw() == receiver
+}
+
+test "the pointer comes back when the aim does" {
+  var screen = Screen()
+  screen.press(hard_throw)
+  screen.press("{left.repeat(4)}{down.repeat(10)}")
+  screen.expect_pointer(1)
+}
+
+test "a wide terminal has the pointer on a far receiver" {
+  var screen = Screen((140, 24))
+  screen.press(hard_throw)
+  screen.expect_pointer(3)
+}
+
+test "the smallest terminal has the mark at its edge" {
+  var screen = Screen((40, 12))
+  screen.press(up.repeat(8))
+  screen.expect_edge_mark("13 m ▶")
+  expect screen.throw() == 2
+}
+
+// Passes to the second monkey, and aims so feebly that the first is nearest the path.
+fn Screen.aim_back(edit self) {
+  aim_at(edit @app.relay, places: 1, lead: 0, forward: 16)
+  @press(" ")
+  @wait(3s)
+  @press("{left.repeat(12)}{down.repeat(32)}")
+}
+
+test "a receiver who's been left behind gets a mark at the left edge" {
+  var screen = Screen((40, 12))
+  screen.aim_back()
+  screen.expect_edge_mark("◀ 6 m")
+  expect screen.throw() == 0
 }

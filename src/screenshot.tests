@@ -1,0 +1,102 @@
+// Reads the picture back from a frame, as a player would see it.
+import extra/tui { Color, Frame }
+import ./picture { Picture }
+import ./sprites
+
+pub const gold: Color = :rgb(255, 196, 40)
+pub const fur: Color = :rgb(190, 110, 46)
+pub const cap: Color = :rgb(104, 44, 20)
+
+// Half of a cell. A terminal with no color shows only whether the cell's glyph fills it.
+data Dot { color: Color = :usual, is_filled: Bool = false }
+
+// Positions are in the picture's pixels, from its bottom left. Only whole pixels count.
+pub type Screenshot {
+  pub readonly zoom: Size,
+  pub readonly width: Size,
+  pub readonly height: Size,
+  // These run from the bottom up.
+  lines: List<Text>,
+  dots: List<List<Dot>>,
+}
+
+// Takes the whole screen, and leaves out the lines of words at its top and bottom.
+pub fn Screenshot.new(frame: Frame) -> Screenshot {
+  var lines = List<Text>(), dots = List<List<Dot>>()
+  rows = frame.runs()
+  for row in reverse 1..frame.rows - 1 {
+    var line = Text(), lower = List<Dot>(), upper = List<Dot>()
+    for run in rows[row] {
+      line.add(run.text)
+      (ink, paper) =
+        (Dot { color: run.style.color, is_filled: true }, Dot { color: run.style.background })
+      for glyph in run.text.chars {
+        lower.push(if glyph is '▄' | '█' { ink } else { paper })
+        upper.push(if glyph is '▀' | '█' { ink } else { paper })
+      }
+    }
+
+    lines.push(line.pad_end(frame.columns))
+    dots.append([lower, upper])
+  }
+
+  zoom = max(min(frame.columns / 80, dots.size / 44), 1)
+  Screenshot { zoom, width: frame.columns / zoom, height: dots.size / zoom, lines, dots }
+}
+
+fn Screenshot.at(self, x: Int, y: Int) -> Dot {
+  if not (0 <= x < @width and 0 <= y < @height) { return Dot {} }
+  @dots[y * @zoom].get(x * @zoom) else Dot {}
+}
+
+pub fn Screenshot.color_at(self, x: Int, y: Int) -> Color { @at(x, y).color }
+
+fn Screenshot.pixels_where(self, is_wanted: fn(Int, Int) -> Bool) -> List<(Int, Int)> {
+  var pixels = List<(Int, Int)>()
+  for y in 0..@height {
+    for x in 0..@width {
+      if is_wanted(x, y) { pixels.push((x, y)) }
+    }
+  }
+
+  pixels
+}
+
+pub fn Screenshot.pixels_of(self, color: Color) -> List<(Int, Int)> {
+  @pixels_where((x, y) => @color_at(x, y) == color)
+}
+
+// Returns the bottom left corner of each place where all of a small drawing shows, in its colors.
+fn Screenshot.find(self, draw: fn(edit Picture)) -> List<(Int, Int)> {
+  var picture = Picture.new(16, 16, (_, _) => :usual), canvas = Frame.new((16, 8))
+  draw(edit picture)
+  picture.paint(edit canvas, 1)
+  var frame = Frame.new((16, 10))
+  frame.put_frame(0, 1, canvas)
+  drawing = Screenshot(frame)
+  drawn = drawing.pixels_where((x, y) => drawing.color_at(x, y) != :usual)
+  @pixels_where(
+    (left, bottom) => drawn.all(
+      ((x, y)) => @color_at(left + x, bottom + y) == drawing.color_at(x, y)
+    )
+  )
+}
+
+// Returns the tip of each pointer.
+pub fn Screenshot.pointers(self) -> List<(Int, Int)> {
+  @find((edit picture) => picture.stamp(0, 0, sprites.pointer)).map(((x, y)) => (x + 2, y))
+}
+
+// Returns the words of each mark that points out of the screen at its left or right edge, and the
+// mark's height.
+pub fn Screenshot.edge_marks(self) -> List<(Text, Int)> {
+  var marks = List<(Text, Int)>()
+  for row, line in @lines {
+    words = line.replace("▄", "").replace("▀", "").replace("█", "").trim()
+    if words.is_empty() { continue }
+    expect line.starts_with("◀") or line.ends_with("▶")
+    marks.push((words, row * 2 / @zoom))
+  }
+
+  marks
+}
