@@ -1,8 +1,8 @@
 // A Session runs the view with no terminal.
 import extra/tui { Frame }
 import ./flight { Aim }
-import ./players { aim_at }
-import ./screenshot { Screenshot, cap, gold }
+import ./players { aim_at, set_aim }
+import ./screenshot { Screenshot, cap, fur, gold }
 
 const up = "\x1b[A"
 const down = "\x1b[B"
@@ -139,8 +139,8 @@ fn Screen.expect_pointer(edit self, monkey: Size) {
   expect shot.pointers().map(((x, _)) => x) == [head] and shot.edge_marks().is_empty()
   tip = shot.pointers()[0].1
   expect shot.color_at(head, tip - 2) == cap or shot.color_at(head, tip - 3) == cap
-  fur = shot.pixels_of(gold)
-  expect fur.size > 0 and fur.all(((x, y)) => head - 5 <= x <= head + 4 and y < tip)
+  highlight = shot.pixels_of(gold)
+  expect highlight.size > 0 and highlight.all(((x, y)) => head - 5 <= x <= head + 4 and y < tip)
 }
 
 // Expects a mark with these words at the edge, and that nothing points downward.
@@ -205,4 +205,79 @@ test "a receiver who's been left behind gets a mark at the left edge" {
   screen.aim_back()
   screen.expect_edge_mark("◀ 6 m")
   expect screen.throw() == 0
+}
+
+type Columns = Int where 40 <= it <= 250
+type Rows = Int where 12 <= it <= 72
+type Lead = Int where 0 <= it <= 5500
+type Rest = Int where 0 <= it <= 20
+
+// The catcher runs under the egg, presses `last_key` as it arrives, and holds it for `rest` ticks.
+data Pass { is_long: Bool, lead: Lead, last_key: Direction, rest: Rest }
+type Passes = List<Pass> where it.size <= 4
+
+// A pass that loses the egg is taken back, so the egg is always held afterward.
+fn Screen.play(edit self, pass: Pass) {
+  var app = copy @app
+  aim_at(edit app.relay, places: if pass.is_long { 2 } else { 1 }, pass.lead, forward: 18)
+  app.relay.throw()
+  while app.relay.egg is :flying(flight) {
+    catcher = app.relay.troop[app.relay.player]
+    if flight.position.distance(catcher.hands()) < 1000 {
+      app.relay.steer(pass.last_key)
+    } else if flight.position.x >= catcher.x - 1000 {
+      app.relay.steer(:right)
+    }
+
+    app.tick()
+  }
+
+  for _ in 0..pass.rest { app.tick() }
+  if app.relay.egg is :held { @app = app }
+}
+
+// Expects that whatever the screen marks is the monkey that a throw then makes the player.
+fn Screen.expect_true_mark(edit self) {
+  shot = Screenshot(@render())
+  var thrown = copy @app.relay
+  thrown.throw()
+  head = @head_x(shot, thrown.player)
+  expect shot.pixels_of(gold).all(((x, _)) => head - 5 <= x <= head + 4)
+  if 2 <= head < shot.width - 2 {
+    expect shot.pointers().all(((x, _)) => x == head) and shot.edge_marks() == []
+    return
+  }
+
+  meters = (thrown.troop[thrown.player].x - thrown.troop[@app.relay.player].x).abs() / 1000
+  words = if head < 2 { "◀ {meters} m" } else { "{meters} m ▶" }
+  @expect_edge_mark(words)
+
+  // No other monkey is under the mark or next to it, or where a pointer there would mean.
+  (_, height) = shot.edge_marks()[0]
+  reach = words.char_count() / shot.zoom + 1
+  for (x, y) in shot.pixels_of(fur) + shot.pixels_of(cap) {
+    is_at_edge = if head < 2 { x <= reach } else { x >= shot.width - 1 - reach }
+    is_receiver = head - 5 <= x <= head + 4
+    expect is_receiver or not (is_at_edge and height - 4 <= y <= height + 3)
+  }
+}
+
+test "the screen marks the monkey that I'll become, and no other" (
+  seed: Int,
+  columns: Columns,
+  rows: Rows,
+  passes: Passes,
+  aim: Aim,
+) {
+  var screen = Screen((columns, rows), seed)
+  for pass in passes { screen.play(pass) }
+  set_aim(edit screen.app.relay, aim)
+  screen.expect_true_mark()
+}
+
+// Generated inputs seldom put the receiver just at the edge.
+test "the mark is true at every width, as the edge crosses the receiver" {
+  var screen = Screen((each(40..=84), each(12, 20)), seed: 5)
+  screen.press(up.repeat(5))
+  screen.expect_true_mark()
 }
