@@ -1,5 +1,5 @@
 // Draws a run as a picture.
-import extra/tui { Color, Frame }
+import extra/tui { Color, Frame, Style }
 import ./flight { Flight }
 import ./forest
 import ./monkey { Monkey }
@@ -19,14 +19,45 @@ const bark: Color = :rgb(134, 94, 44)
 const gold: Color = :rgb(255, 196, 40)
 const path_color: Color = :rgb(150, 215, 205)
 
+const edge_mark_style = Style {
+  color: :rgb(20, 16, 16),
+  background: :rgb(255, 208, 40),
+  bold: true,
+}
+
 // A bough's trunk is this many pixels behind the part that's stood on.
 const trunk_offset = 7
 
-// The bottom left corner of the screen, in the forest's pixels.
-data Window { left: Int, bottom: Int }
+// A rectangle of the picture's pixels, which includes its edges.
+data Area { left: Int, right: Int, bottom: Int, top: Int }
+
+// Areas are near unless there are two pixels between them.
+fn Area.is_near(self, other: Area) -> Bool {
+  @left - 2 <= other.right
+    and other.left <= @right + 2
+    and @bottom - 2 <= other.top
+    and other.bottom <= @top + 2
+}
+
+type Edge = left | right
+
+// The part of the forest that's on the screen, in pixels. It leaves out any that a zoom cuts short.
+data Window { left: Int, bottom: Int, width: Size }
 
 fn Window.x(self, x: Int) -> Int { x.floor_div(pixel) - @left }
 fn Window.y(self, y: Int) -> Int { y.floor_div(pixel) - @bottom }
+
+// Returns what a monkey takes up, with the room for a pointer above it.
+fn Window.area_of(self, monkey: Monkey) -> Area {
+  (x, y) = (@x(monkey.x), @y(monkey.feet().y))
+  Area { left: x - 7, right: x + 2, bottom: y, top: y + 11 }
+}
+
+// Returns none for a monkey who's in view, which takes its whole head, as the pointer is that wide.
+fn Window.edge_hiding(self, monkey: Monkey) -> Edge? {
+  x = @x(monkey.x)
+  if x - 4 < 0 { :left } else if x >= @width { :right } else { none }
+}
 
 pub fn draw(edit frame: Frame, relay: Relay, camera: Vector) {
   zoom = max(min(frame.columns / usual_width, frame.rows * 2 / usual_height), 1)
@@ -35,14 +66,19 @@ pub fn draw(edit frame: Frame, relay: Relay, camera: Vector) {
     left: camera.x.floor_div(pixel) - min(width / 3, usual_width / 2),
     // A screen that's too short for the whole forest keeps the player's bough in view.
     bottom: (camera.y / pixel - height / 3).clamp(0, max(usual_height - height, 0)),
+    width: frame.columns / zoom,
   }
 
+  plan = relay.plan()
+  receiver = plan.map(shown => relay.troop[shown.receiver])
   var picture = backdrop(width, height, window, relay.troop)
   for monkey in relay.troop { draw_bough(edit picture, window, monkey) }
-  if relay.plan() is some(plan) {
-    draw_path(edit picture, window, plan.path)
-    draw_troop(edit picture, window, relay, highlighted: plan.receiver)
-    draw_pointer(edit picture, window, relay.troop[plan.receiver])
+  if plan is some(shown) {
+    draw_path(edit picture, window, shown.path)
+    draw_troop(edit picture, window, relay, highlighted: shown.receiver)
+    if receiver is some(monkey) and window.edge_hiding(monkey) is none {
+      draw_pointer(edit picture, window, monkey)
+    }
   } else if relay.egg is :flying(flight) {
     // The path stays on the screen, so that the catcher can see where to be.
     draw_path(edit picture, window, flight.path())
@@ -64,6 +100,9 @@ pub fn draw(edit frame: Frame, relay: Relay, camera: Vector) {
   draw_bird(edit picture, window, relay)
   draw_egg(edit picture, window, relay)
   picture.paint(edit frame, zoom)
+  if receiver is some(monkey) and window.edge_hiding(monkey) is some(edge) {
+    draw_edge_mark(edit frame, window, relay, monkey, edge)
+  }
 }
 
 fn backdrop(width: Size, height: Size, window: Window, troop: [Monkey]) -> Picture {
@@ -125,11 +164,21 @@ fn draw_troop(edit picture: Picture, window: Window, relay: Relay, highlighted: 
   }
 }
 
-// The pointer stays at the edge for a receiver who's off the screen.
 fn draw_pointer(edit picture: Picture, window: Window, receiver: Monkey) {
-  x = max(min(window.x(receiver.x) - 4, picture.width - 5), 0)
   y = max(min(window.y(receiver.feet().y) + 9, picture.height - 3), 0)
-  picture.stamp(x, y, sprites.pointer)
+  picture.stamp(window.x(receiver.x) - 4, y, sprites.pointer)
+}
+
+// The mark lies on the bottom row, where it's above nobody. On a short screen another monkey may
+// stand there, and then it takes the top row.
+fn draw_edge_mark(edit frame: Frame, window: Window, relay: Relay, receiver: Monkey, edge: Edge) {
+  meters = (receiver.x - relay.troop[relay.player].x).abs() / meter
+  words = if edge is :left { "◀ {meters} m " } else { " {meters} m ▶" }
+  size = words.char_count()
+  (column, left) = if edge is :left { (0, 0) } else { (frame.columns - size, window.width - size) }
+  corner = Area { left, right: left + size - 1, bottom: 0, top: 1 }
+  is_taken = relay.troop.any(other => other != receiver and window.area_of(other).is_near(corner))
+  frame.put(column, if is_taken { 0 } else { frame.rows - 1 }, words, edge_mark_style)
 }
 
 fn legs_of(monkey: Monkey) -> [Str] {
