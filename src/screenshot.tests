@@ -1,6 +1,8 @@
 // Reads the picture back from a frame, as a player would see it.
 import extra/tui { Color, Frame }
 import ./picture { Picture }
+import ./portrait
+import ./shell { Crack }
 import ./sprites
 
 pub const gold: Color = :rgb(255, 196, 40)
@@ -85,6 +87,22 @@ fn Screenshot.find(self, draw: fn(edit Picture)) -> List<(Int, Int)> {
 // Returns the tip of each pointer.
 pub fn Screenshot.pointers(self) -> List<(Int, Int)> {
   @find((edit picture) => picture.stamp(0, 0, sprites.pointer)).map(((x, y)) => (x + 2, y))
+}
+
+// Returns whether a terminal with no color shows a pointer with this tip, and a blank all round it.
+pub fn Screenshot.is_plain_pointer(self, tip: (Int, Int)) -> Bool {
+  shape = [".......", ".#####.", "..###..", "...#...", "......."]
+  for row, letters in shape {
+    for column, letter in letters.bytes {
+      if @at(tip.0 - 3 + column, tip.1 + 3 - row).is_filled != (letter == '#') { return false }
+    }
+  }
+
+  true
+}
+
+pub fn Screenshot.has_close_up(self, cracks: [Crack]) -> Bool {
+  @find((edit picture) => portrait.draw(edit picture, 0, 0, cracks)).size > 0
 }
 
 // Returns the words of each mark that points out of the screen at its left or right edge, and the

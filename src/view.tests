@@ -132,12 +132,14 @@ fn Screen.head_x(self, shot: Screenshot, monkey: Size) -> Int {
   @app.relay.troop[monkey].x.floor_div(250) - 2 - left_edge
 }
 
-// Expects that the monkey is gold with the pointer just above it, and that nothing else is marked.
+// Expects that the monkey is gold with the pointer just above it, in color or without, and that
+// nothing else is marked.
 fn Screen.expect_pointer(edit self, monkey: Size) {
   shot = Screenshot(@render())
   head = @head_x(shot, monkey)
   expect shot.pointers().map(((x, _)) => x) == [head] and shot.edge_marks().is_empty()
   tip = shot.pointers()[0].1
+  expect shot.is_plain_pointer((head, tip))
   expect shot.color_at(head, tip - 2) == cap or shot.color_at(head, tip - 3) == cap
   highlight = shot.pixels_of(gold)
   expect highlight.size > 0 and highlight.all(((x, y)) => head - 5 <= x <= head + 4 and y < tip)
@@ -158,7 +160,7 @@ fn Screen.throw(edit self) -> Size {
 
 const hard_throw = right.repeat(4) + up.repeat(10)
 
-test "at the start, the second monkey has the pointer" {
+test "at the start, the second monkey has the pointer, and the path keeps off it" {
   var screen = Screen()
   screen.expect_pointer(1)
 }
@@ -205,6 +207,33 @@ test "a receiver who's been left behind gets a mark at the left edge" {
   screen.aim_back()
   screen.expect_edge_mark("◀ 6 m")
   expect screen.throw() == 0
+}
+
+test "the close-up makes way for the pointer" {
+  var screen = Screen(seed: 5)
+  screen.press(up.repeat(5))
+  screen.expect_pointer(2)
+  expect Screenshot(screen.render()).has_close_up([]) and screen.throw() == 2
+}
+
+test "with no color, the pointer's shape shows beside the close-up" {
+  var screen = Screen(seed: 5)
+  screen.press(up.repeat(5))
+
+  // A frame's text is all that a terminal with no color shows.
+  lines = screen.render().text().lines()
+  expect lines[7].ends_with(" ▀███▀") and lines[8].ends_with("   ▀")
+}
+
+test "the bird hides neither the pointer nor the receiver" {
+  var screen = Screen((120, 24))
+  screen.aim_back()
+  screen.expect_pointer(0)
+}
+
+test "a short terminal has room for the pointer above a high receiver" {
+  var screen = Screen((40, 12), seed: 4)
+  screen.expect_pointer(1)
 }
 
 type Columns = Int where 40 <= it <= 250
