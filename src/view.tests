@@ -142,7 +142,8 @@ fn Screen.expect_pointer(edit self, monkey: Size) {
   expect shot.is_plain_pointer((head, tip))
   expect shot.color_at(head, tip - 2) == cap or shot.color_at(head, tip - 3) == cap
   highlight = shot.pixels_of(gold)
-  expect highlight.size > 0 and highlight.all(((x, y)) => head - 5 <= x <= head + 4 and y < tip)
+  expect highlight.all(((x, y)) => head - 5 <= x <= head + 4 and y < tip)
+  expect highlight.any(((_, y)) => y == tip - 9)  // Its feet show too.
 }
 
 // Expects a mark with these words at the edge, and that nothing points downward.
@@ -265,17 +266,16 @@ fn Screen.play(edit self, pass: Pass) {
   if app.relay.egg is :held { @app = app }
 }
 
-// Expects that whatever the screen marks is the monkey that a throw then makes the player.
+// Expects that the screen marks just the monkey that a throw then makes the player, and that it
+// still has its close-up.
 fn Screen.expect_true_mark(edit self) {
   shot = Screenshot(@render())
   var thrown = copy @app.relay
   thrown.throw()
   head = @head_x(shot, thrown.player)
   expect shot.pixels_of(gold).all(((x, _)) => head - 5 <= x <= head + 4)
-  if 2 <= head < shot.width - 2 {
-    expect shot.pointers().all(((x, _)) => x == head) and shot.edge_marks() == []
-    return
-  }
+  expect shot.has_close_up(@app.relay.shell.cracks) == (shot.width >= 60 and shot.height >= 36)
+  if 2 <= head < shot.width - 2 { return @expect_pointer(thrown.player) }
 
   meters = (thrown.troop[thrown.player].x - thrown.troop[@app.relay.player].x).abs() / 1000
   words = if head < 2 { "◀ {meters} m" } else { "{meters} m ▶" }
