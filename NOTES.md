@@ -16,7 +16,8 @@ None.
 7. My score is how far the egg has been carried. It never falls, and a throw scores only once it's
    caught.
 8. A run ends at 100 damage, on a drop, or when the bird reaches the egg.
-9. The screen never marks any monkey but the one that I'll become.
+9. Before every throw, the screen marks the monkey that I'll become, with color or without, on any
+   terminal from 40 by 12 up. It never marks any other monkey.
 
 ## Other rules
 - The thrower is never the receiver. Of two monkeys equally near the path, the one further from the
@@ -34,8 +35,12 @@ None.
   12 m behind. She can take the egg in the air. She's drawn nearer than she is, to stay in sight,
   and the top line has the true gap.
 - R starts in a new forest. The best score lasts until the program ends, and nothing is saved.
-- A receiver is in view if the screen's left and right edges leave its whole head. For one who
-  isn't, nothing points downward. A mark at that edge points sideways, and gives its distance from
-  the holder along the forest, in whole meters, rounded down.
+- A receiver is in view if the screen's left and right edges leave its whole head. It then has the
+  whole pointer above it, with a blank border, in front of everything else in the picture.
+- While the egg is held, a short screen scrolls up or down just enough to fit that receiver and its
+  pointer, even if that cuts off the holder.
+- For a receiver who's out of view, nothing points downward. A mark at that edge points sideways,
+  and gives its distance from the holder along the forest, in whole meters, rounded down.
 - That mark is on the picture's bottom row, or on its top row if another monkey is near that corner.
-- The close-up of the egg is left out on a terminal under 60 by 20.
+- The close-up of the egg is left out on a terminal under 60 by 20. It steps to the left of a
+  receiver who's in view and near its corner.

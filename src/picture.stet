@@ -39,6 +39,13 @@ pub fn Picture.dot(edit self, x: Int, y: Int, color: Color) {
   if 0 <= x < @width and 0 <= y < @height { @front[y * @width + x] = color }
 }
 
+// Leaves only the backdrop in a rectangle.
+pub fn Picture.erase(edit self, left: Int, bottom: Int, width: Size, height: Size) {
+  for y in max(bottom, 0)..min(bottom + height, @height) {
+    for x in max(left, 0)..min(left + width, @width) { @front[y * @width + x] = none }
+  }
+}
+
 // Draws a sprite with its bottom left corner at (x, y), and its fur in another color if one is
 // given.
 pub fn Picture.stamp(edit self, x: Int, y: Int, sprite: [Str], fur: Color? = none) {

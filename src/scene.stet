@@ -42,7 +42,7 @@ fn Area.is_near(self, other: Area) -> Bool {
 type Edge = left | right
 
 // The part of the forest that's on the screen, in pixels. It leaves out any that a zoom cuts short.
-data Window { left: Int, bottom: Int, width: Size }
+data Window { left: Int, bottom: Int, width: Size, height: Size }
 
 fn Window.x(self, x: Int) -> Int { x.floor_div(pixel) - @left }
 fn Window.y(self, y: Int) -> Int { y.floor_div(pixel) - @bottom }
@@ -59,26 +59,34 @@ fn Window.edge_hiding(self, monkey: Monkey) -> Edge? {
   if x - 4 < 0 { :left } else if x >= @width { :right } else { none }
 }
 
+// Scrolls up or down as little as it can, to show all of a monkey and the room for its pointer.
+fn Window.scroll_to(edit self, monkey: Monkey) {
+  area = @area_of(monkey)
+  @bottom += if area.bottom < 0 { area.bottom } else { max(area.top + 1 - @height, 0) }
+}
+
 pub fn draw(edit frame: Frame, relay: Relay, camera: Vector) {
   zoom = max(min(frame.columns / usual_width, frame.rows * 2 / usual_height), 1)
   (width, height) = (frame.columns.ceil_div(zoom), (frame.rows * 2).ceil_div(zoom))
-  window = Window {
+  var window = Window {
     left: camera.x.floor_div(pixel) - min(width / 3, usual_width / 2),
     // A screen that's too short for the whole forest keeps the player's bough in view.
     bottom: (camera.y / pixel - height / 3).clamp(0, max(usual_height - height, 0)),
     width: frame.columns / zoom,
+    height: frame.rows * 2 / zoom,
   }
 
   plan = relay.plan()
   receiver = plan.map(shown => relay.troop[shown.receiver])
+  hidden_by = if receiver is some(monkey) { window.edge_hiding(monkey) } else { none }
+  pointed_at = if hidden_by is none { receiver } else { none }
+  if pointed_at is some(monkey) { window.scroll_to(monkey) }
+
   var picture = backdrop(width, height, window, relay.troop)
   for monkey in relay.troop { draw_bough(edit picture, window, monkey) }
   if plan is some(shown) {
     draw_path(edit picture, window, shown.path)
     draw_troop(edit picture, window, relay, highlighted: shown.receiver)
-    if receiver is some(monkey) and window.edge_hiding(monkey) is none {
-      draw_pointer(edit picture, window, monkey)
-    }
   } else if relay.egg is :flying(flight) {
     // The path stays on the screen, so that the catcher can see where to be.
     draw_path(edit picture, window, flight.path())
@@ -87,20 +95,24 @@ pub fn draw(edit frame: Frame, relay: Relay, camera: Vector) {
     draw_troop(edit picture, window, relay, highlighted: none)
   }
 
-  // On a small screen, the close-up would hide the game.
-  if width >= 60 and height >= 36 {
-    portrait.draw(
-      edit picture,
-      width - portrait.width - 2,
-      height - portrait.height - 2,
-      relay.shell.cracks,
-    )
+  draw_bird(edit picture, window, relay)
+
+  // A receiver behind the holder is just where the bird flies, so it's drawn again in front of her.
+  if plan is some(shown) {
+    draw_monkey(edit picture, window, relay, shown.receiver, is_gold: true)
   }
 
-  draw_bird(edit picture, window, relay)
   draw_egg(edit picture, window, relay)
+
+  // On a small screen, the close-up would hide the game.
+  if width >= 60 and height >= 36 {
+    draw_close_up(edit picture, relay, keep_clear: pointed_at.map(monkey => window.area_of(monkey)))
+  }
+
+  // The marks come last, so that nothing can cover them.
+  if pointed_at is some(monkey) { draw_pointer(edit picture, window, monkey) }
   picture.paint(edit frame, zoom)
-  if receiver is some(monkey) and window.edge_hiding(monkey) is some(edge) {
+  if receiver is some(monkey) and hidden_by is some(edge) {
     draw_edge_mark(edit frame, window, relay, monkey, edge)
   }
 }
@@ -150,23 +162,43 @@ fn draw_path(edit picture: Picture, window: Window, path: [Flight]) {
 }
 
 fn draw_troop(edit picture: Picture, window: Window, relay: Relay, highlighted: Size?) {
-  for index, monkey in relay.troop {
-    (x, y) = (window.x(monkey.x), window.y(monkey.feet().y))
-    fur = if highlighted == index { some(gold) } else { none }
-    looks_back = relay.egg_position().x < monkey.x - meter
-    is_reaching = highlighted == index or relay.is_holding(index)
-    legs = legs_of(monkey)
-    hips = y + legs.size
-    picture.stamp(x - 4, y, legs, fur)
-    picture.stamp(x - 7, hips, sprites.body, fur)
-    picture.stamp(x - 4, hips + 3, if looks_back { sprites.head_left } else { sprites.head_right })
-    picture.stamp(x, hips, if is_reaching { sprites.arm_raised } else { sprites.arm_lowered }, fur)
+  for index in 0..relay.troop.size {
+    draw_monkey(edit picture, window, relay, index, is_gold: highlighted == index)
   }
 }
 
+fn draw_monkey(edit picture: Picture, window: Window, relay: Relay, index: Size, is_gold: Bool) {
+  monkey = relay.troop[index]
+  (x, y) = (window.x(monkey.x), window.y(monkey.feet().y))
+  fur = if is_gold { some(gold) } else { none }
+  looks_back = relay.egg_position().x < monkey.x - meter
+  is_reaching = is_gold or relay.is_holding(index)
+  legs = legs_of(monkey)
+  hips = y + legs.size
+  picture.stamp(x - 4, y, legs, fur)
+  picture.stamp(x - 7, hips, sprites.body, fur)
+  picture.stamp(x - 4, hips + 3, if looks_back { sprites.head_left } else { sprites.head_right })
+  picture.stamp(x, hips, if is_reaching { sprites.arm_raised } else { sprites.arm_lowered }, fur)
+}
+
+// It goes in the top right corner, or else just to the left of the area that has to stay clear.
+fn draw_close_up(edit picture: Picture, relay: Relay, keep_clear: Area?) {
+  (right, top) = (picture.width - 3, picture.height - 3)
+  corner = Area { left: right + 1 - portrait.width, right, bottom: top + 1 - portrait.height, top }
+  left = if keep_clear is some(area) and area.is_near(corner) {
+    area.left - portrait.width
+  } else {
+    corner.left
+  }
+
+  portrait.draw(edit picture, left, corner.bottom, relay.shell.cracks)
+}
+
+// With no color, whatever touched the pointer would run into its shape, so it has a blank border.
 fn draw_pointer(edit picture: Picture, window: Window, receiver: Monkey) {
-  y = max(min(window.y(receiver.feet().y) + 9, picture.height - 3), 0)
-  picture.stamp(window.x(receiver.x) - 4, y, sprites.pointer)
+  (x, y) = (window.x(receiver.x) - 4, window.y(receiver.feet().y) + 9)
+  picture.erase(x - 1, y - 1, width: 7, height: 5)
+  picture.stamp(x, y, sprites.pointer)
 }
 
 // The mark lies on the bottom row, where it's above nobody. On a short screen another monkey may
