@@ -208,7 +208,9 @@ fn draw_edge_mark(edit frame: Frame, window: Window, relay: Relay, receiver: Mon
   words = if edge is :left { "◀ {meters} m " } else { " {meters} m ▶" }
   size = words.char_count()
   (column, left) = if edge is :left { (0, 0) } else { (frame.columns - size, window.width - size) }
-  corner = Area { left, right: left + size - 1, bottom: 0, top: 1 }
+
+  // This takes in the row itself, and the three pixels of bough that are under a monkey's feet.
+  corner = Area { left, right: left + size - 1, bottom: 0, top: 4 }
   is_taken = relay.troop.any(other => other != receiver and window.area_of(other).is_near(corner))
   frame.put(column, if is_taken { 0 } else { frame.rows - 1 }, words, edge_mark_style)
 }

@@ -192,6 +192,9 @@ test "the smallest terminal has the mark at its edge" {
   var screen = Screen((40, 12))
   screen.press(up.repeat(8))
   screen.expect_edge_mark("13 m ▶")
+
+  // The second monkey's bough is down by the bottom corner, so the mark takes the top one.
+  expect screen.render().text().lines()[1].ends_with(" 13 m ▶")
   expect screen.throw() == 2
 }
 
@@ -281,13 +284,13 @@ fn Screen.expect_true_mark(edit self) {
   words = if head < 2 { "◀ {meters} m" } else { "{meters} m ▶" }
   @expect_edge_mark(words)
 
-  // No other monkey is under the mark or next to it, or where a pointer there would mean.
+  // No other monkey is just below the mark, or on a bough just above it.
   (_, height) = shot.edge_marks()[0]
   reach = words.char_count() / shot.zoom + 1
   for (x, y) in shot.pixels_of(fur) + shot.pixels_of(cap) {
     is_at_edge = if head < 2 { x <= reach } else { x >= shot.width - 1 - reach }
     is_receiver = head - 5 <= x <= head + 4
-    expect is_receiver or not (is_at_edge and height - 4 <= y <= height + 3)
+    expect is_receiver or not (is_at_edge and height - 4 <= y <= height + 6)
   }
 }
 
