@@ -42,5 +42,6 @@ None.
 - For a receiver who's out of view, nothing points downward. A mark at that edge points sideways,
   and gives its distance from the holder along the forest, in whole meters, rounded down.
 - That mark is on the picture's bottom row, or on its top row if another monkey is near that corner.
+- The pause's help may cover the pointer or the mark. Nothing can be thrown until it's closed.
 - The close-up of the egg is left out on a terminal under 60 by 20. It steps to the left of a
   receiver who's in view and near its corner.
