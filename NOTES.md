@@ -32,8 +32,9 @@ None.
 - Time runs at half speed while the egg is within 2.5 m of the catcher's hands.
 - The catch that breaks the egg still scores, and its damage counts in full, even past 100.
 - The bird waits for the first throw, then keeps getting faster, and hurries when she's more than
-  12 m behind. She can take the egg in the air. She's drawn nearer than she is, to stay in sight,
-  and the top line has the true gap.
+  12 m behind. She's drawn nearer than she is, to stay in sight, and the top line has the true gap.
+- She reaches the egg, held or in the air, once she has caught up with it along the forest and is
+  within half a meter of its height. She never gets ahead of it.
 - R starts in a new forest. The best score lasts until the program ends, and nothing is saved.
 - A receiver is in view if the screen's left and right edges leave its whole head. It then has the
   whole pointer above it, with a blank border, in front of everything else in the picture.

@@ -11,6 +11,10 @@ const acceleration = 15
 const longest_gap = 12 * meter
 const climb_speed = 2500
 
+// How far above or below her beak she can take the egg, which is about half of the egg as it's
+// drawn.
+const reach = 500
+
 pub type Bird { pub readonly position: Vector, chase_ticks: Size = 0 }
 
 pub fn Bird.behind(egg: Vector) -> Bird {
@@ -18,6 +22,11 @@ pub fn Bird.behind(egg: Vector) -> Bird {
 }
 
 pub fn Bird.gap_to(self, egg: Vector) -> Int { egg.x - @position.x }
+
+// A lob climbs faster than she does, so being level with the egg isn't enough.
+pub fn Bird.has_reached(self, egg: Vector) -> Bool {
+  @gap_to(egg) == 0 and (egg.y - @position.y).abs() <= reach
+}
 
 pub fn Bird.chase(edit self, egg: Vector) {
   @chase_ticks += 1

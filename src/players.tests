@@ -58,3 +58,12 @@ pub fn pass_running(edit relay: Relay) {
   aim_at(edit relay, places: 1, lead: 2000, forward: 16)
   throw_and_catch(edit relay, :run)
 }
+
+// Makes four passes, and after each lets the bird come within 40 cm. By then she's faster than a
+// feeble throw.
+pub fn taunt_the_bird(edit relay: Relay) {
+  for _ in 0..4 {
+    pass_running(edit relay)
+    while relay.egg is :held and relay.bird.gap_to(relay.egg_position()) > 400 { relay.tick() }
+  }
+}

@@ -179,5 +179,5 @@ fn Relay.chase(edit self) {
 
   egg = @egg_position()
   @bird.chase(egg)
-  if @bird.gap_to(egg) == 0 { @egg = :lost(:reclaimed, egg) }
+  if @bird.has_reached(egg) { @egg = :lost(:reclaimed, egg) }
 }

@@ -1,4 +1,6 @@
-import ./players { aim_at, pass_running, pass_standing, set_aim, throw_and_catch, wait }
+import ./players {
+  aim_at, pass_running, pass_standing, set_aim, taunt_the_bird, throw_and_catch, wait,
+}
 
 test "a throw hands control to the highlighted monkey at once" (seed: Int, aim: Aim) {
   var relay = Relay.new(seed)
@@ -92,6 +94,19 @@ test "the bird takes the egg back from a holder who dawdles, and the score stand
   expect relay.egg is :lost(:reclaimed, _) and relay.distance == relay.troop[1].x
 }
 
+test "the bird takes a flying egg, but only where she is" {
+  var relay = Relay.new(1)
+  taunt_the_bird(edit relay)
+  set_aim(edit relay, Aim { forward: 4, upward: each(4, 14, 28) })
+  relay.throw()
+  expect relay.egg is :flying(_)
+  while relay.egg is :flying(_) { relay.tick() }
+  expect relay.egg is :lost(:reclaimed, _)
+
+  (bird, egg) = (relay.bird.position, relay.egg_position())
+  expect bird.x == egg.x and (bird.y - egg.y).abs() <= 500
+}
+
 test "a good player who takes two seconds to aim gets a long way, but not away" {
   var relay = Relay.new(each(0..5))
   while relay.egg is :held {
@@ -111,7 +126,7 @@ test "even a player who takes no time to aim is caught in the end" {
     bird.chase(egg)
   }
 
-  expect bird.gap_to(egg) == 0
+  expect bird.has_reached(egg)
 }
 
 test "wherever the last catch was made, some throw reaches the next monkey" (
