@@ -29,6 +29,10 @@ pub fn Bird.has_reached(self, egg: Vector) -> Bool {
 }
 
 pub fn Bird.chase(edit self, egg: Vector) {
+  // She flies forward until she's level with the egg, and closes on its height.
+  claim @position.x == egg.x or old @position.x < @position.x < egg.x
+  claim @position.y == egg.y or (egg.y - @position.y).abs() < (egg.y - old @position.y).abs()
+
   @chase_ticks += 1
   speed = first_speed + acceleration * @chase_ticks / ticks_per_second
   hurry = max(@gap_to(egg) - longest_gap, 0) / 2

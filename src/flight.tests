@@ -22,6 +22,12 @@ test "every throw lands within 25 cm of where the textbook parabola does" (aim: 
   expect (F64(path[path.size - 1].position.x) - across * seconds).abs() <= 250.0
 }
 
+test "the egg lands at the ground, and not above it" {
+  velocity = Vector { x: 1000, y: -5000 }
+  expect not Flight { position: Vector { x: 0, y: 1 }, velocity }.has_landed()
+  expect Flight { position: Vector { x: 0, y: 0 }, velocity }.has_landed()
+}
+
 test "an egg on the ground goes nowhere" {
   landed = Flight { position: Vector { x: 3, y: 0 }, velocity: Aim {}.velocity() }
   expect landed.path() == [landed]

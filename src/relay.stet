@@ -34,6 +34,12 @@ pub type Relay {
   rng: random.Rng,
 }
   claim @player < @troop.size
+  // The egg is broken just when it has 100 damage, and no other loss comes without its cause.
+  claim (@egg is :lost(:cracked, _)) == (@shell.damage >= 100)
+  claim if @egg is :lost(:dropped, egg) { egg.y <= 0 }
+  claim if @egg is :lost(:reclaimed, egg) { is_at_beak(@bird, egg) }
+  // The egg can't leave the first monkey without starting the chase.
+  claim @has_started or (@egg is :held and @player == 0)
   // Control moves only with a throw, so the egg never jumps from one holder to another.
   claim every method {
     @player == old @player or (old @egg is :held and @egg is :flying(_))
@@ -52,6 +58,10 @@ pub type Relay {
   claim every method {
     if old @egg is :lost(_, _) { @egg == old @egg }
   }
+
+spec fn is_at_beak(bird: Bird, egg: Vector) -> Bool {
+  bird.position.x == egg.x and -500 <= egg.y - bird.position.y <= 500
+}
 
 // What a throw would do now.
 pub data Plan { path: List<Flight>, receiver: Size }
@@ -134,7 +144,13 @@ spec fn Relay.has_met(self, flight: Flight, damage: Int, distance: Int) -> Bool 
       and @egg is not :flying(_)
       and @egg is not :lost(:dropped, _)
   } else {
-    @shell.damage == damage and @distance == distance and @egg is not :held
+    @shell.damage == damage
+      and @distance == distance
+      and if flight.position.y <= 0 {
+        @egg == :lost(:dropped, flight.position)
+      } else {
+        @egg == :flying(flight) or @egg == :lost(:reclaimed, flight.position)
+      }
   }
 }
 
@@ -143,6 +159,18 @@ pub fn Relay.tick(edit self) {
   claim if old @egg is :flying(before) { @has_met(before.next(), old @shell.damage, old @distance) }
   claim @shell.cracks.size
     == old @shell.cracks.size + if @shell.damage > old @shell.damage { 1 } else { 0 }
+
+  // A held egg is only lost to the bird, who has to come to the holder's hands for it.
+  claim if old @egg is :held {
+    @egg is :held or @egg == :lost(:reclaimed, @troop[@player].hands())
+  }
+
+  // She waits for the first throw. After that she keeps coming, and takes the egg once she's at it.
+  claim if not old @has_started { not @has_started and @bird == old @bird }
+  claim if old @has_started and @egg is not :lost(_, _) {
+    not is_at_beak(@bird, @egg_position())
+      and (@bird.position.x > old @bird.position.x or @bird.position.x == @egg_position().x)
+  }
 
   for edit monkey in @troop { monkey.tick() }
   if @egg is :flying(flight) { @fly_to(flight.next()) }
@@ -175,7 +203,7 @@ fn Relay.catch_egg(edit self, flight: Flight) {
 
 // She snatches the egg from a monkey's hands or out of the air.
 fn Relay.chase(edit self) {
-  require @egg is not :lost(_, _)
+  require @has_started, @egg is not :lost(_, _)
 
   egg = @egg_position()
   @bird.chase(egg)

@@ -79,6 +79,20 @@ test "enough clumsy catches break the egg, and each leaves a crack" {
     == relay.troop[1..=relay.player].map(monkey => monkey.x)
 }
 
+test "the catch that makes 100 damage breaks the egg, and still scores and counts in full" {
+  var relay = Relay.new(1)
+  (before, after) = each((79, 99), (80, 100), (99, 119))
+  relay.shell.absorb_catch(2000 + 150 * before, distance: 0)
+  relay.throw()
+
+  // The egg lands in the catcher's hands at 5 m/s, which costs 20.
+  hands = relay.troop[1].hands()
+  relay.egg = :flying(Flight { position: hands, velocity: Vector { x: 3000, y: -3880 } })
+  relay.tick()
+  expect relay.shell.damage == after and relay.distance == hands.x
+  expect relay.egg == if after < 100 { :held } else { :lost(:cracked, hands) }
+}
+
 test "the bird waits for the first throw" {
   var relay = Relay.new(1)
   wait(edit relay, 120)
@@ -105,6 +119,18 @@ test "the bird takes a flying egg, but only where she is" {
 
   (bird, egg) = (relay.bird.position, relay.egg_position())
   expect bird.x == egg.x and (bird.y - egg.y).abs() <= 500
+}
+
+test "the bird takes a held egg as soon as she's at the holder's hands, and no sooner" {
+  var relay = Relay.new(1)
+  pass_standing(edit relay)
+  hands = relay.troop[1].hands()
+  while relay.egg is :held {
+    expect relay.bird.position.x < hands.x
+    relay.tick()
+  }
+
+  expect relay.egg == :lost(:reclaimed, hands) and relay.bird.position == hands
 }
 
 test "a good player who takes two seconds to aim gets a long way, but not away" {
