@@ -40,7 +40,7 @@ pub type Monkey {
   pub readonly x: Int,
   pub readonly speed: Int = 0,
   pub readonly footing: Footing = :perched,
-  pace: Pace = :still,
+  pub readonly pace: Pace = :still,
   press_ticks_left: Size = 0,
 }
   claim @bough.root.x <= @x <= @bough.root.x + @bough.length
@@ -87,6 +87,9 @@ fn Monkey.leap(edit self) {
 }
 
 pub fn Monkey.tick(edit self) {
+  // It never sets off by itself.
+  claim if old @pace is :still { @pace is :still and (old @speed != 0 or @x == old @x) }
+
   @run()
   @bough.tick(@load())
   @fall()

@@ -40,6 +40,10 @@ pub type Relay {
   claim if @egg is :lost(:reclaimed, egg) { is_at_beak(@bird, egg) }
   // The egg can't leave the first monkey without starting the chase.
   claim @has_started or (@egg is :held and @player == 0)
+  // Only a catcher is ever set running, so nobody runs on with the egg.
+  claim every i in 0..@troop.size {
+    @troop[i].pace is :still or (i == @player and @egg is not :held)
+  }
   // Control moves only with a throw, so the egg never jumps from one holder to another.
   claim every method {
     @player == old @player or (old @egg is :held and @egg is :flying(_))
@@ -92,6 +96,11 @@ pub fn Relay.plan(self) -> Plan? {
   }
 
   claim if result is some(plan) {
+    plan.path[0].velocity.x == @aim.velocity().x + @troop[@player].velocity().x
+      and plan.path[0].velocity.y == @aim.velocity().y + @troop[@player].velocity().y
+  }
+
+  claim if result is some(plan) {
     every i in 1..plan.path.size { plan.path[i] == plan.path[i - 1].next() }
   }
 
@@ -114,6 +123,12 @@ pub fn Relay.plan(self) -> Plan? {
 // An arrow aims while the egg is held, and moves the catcher while it flies.
 pub fn Relay.steer(edit self, direction: Direction) {
   claim @egg == old @egg
+  claim if @egg is not :held { @aim == old @aim }
+
+  // No arrow moves a holder, or any monkey but the catcher.
+  claim if @egg is not :flying(_) { @troop == old @troop }
+  claim @troop.size == old @troop.size
+  claim every i in 0..@troop.size { i == @player or @troop[i] == (old @troop)[i] }
 
   match @egg {
     :held => @aim.nudge(direction)
@@ -128,6 +143,7 @@ pub fn Relay.throw(edit self) {
   }
 
   claim if old @egg is not :held { @egg == old @egg }
+  claim @aim == old @aim and @troop == old @troop
 
   plan = @plan() else return
   @egg = :flying(plan.path[0])
@@ -159,6 +175,7 @@ pub fn Relay.tick(edit self) {
   claim if old @egg is :flying(before) { @has_met(before.next(), old @shell.damage, old @distance) }
   claim @shell.cracks.size
     == old @shell.cracks.size + if @shell.damage > old @shell.damage { 1 } else { 0 }
+  claim @aim == old @aim
 
   // A held egg is only lost to the bird, who has to come to the holder's hands for it.
   claim if old @egg is :held {

@@ -39,6 +39,63 @@ test "arrows move the catcher, and not the aim, while the egg flies" {
   expect relay.aim == Aim {} and relay.troop[1].speed > 0 and relay.troop[0].speed == 0
 }
 
+test "arrows change only the aim while the egg is held, at the start or after a pass" {
+  var relay = Relay.new(1)
+  if each(false, true) { pass_running(edit relay) }
+  var steered = copy relay, aim = copy relay.aim
+  direction = each(Direction.all)
+  steered.steer(direction)
+  aim.nudge(direction)
+  wait(edit relay, 1)
+  wait(edit steered, 1)
+  expect steered.egg is :held and steered.troop == relay.troop
+  expect steered.aim == aim and aim != relay.aim
+}
+
+test "arrows do nothing once the egg is lost" {
+  var relay = Relay.new(1)
+  set_aim(edit relay, Aim { forward: 4, upward: 0 })
+  throw_and_catch(edit relay, :stand)
+  var steered = copy relay
+  steered.steer(each(Direction.all))
+  expect steered.egg is :lost(_, _) and steered.troop == relay.troop and steered.aim == relay.aim
+}
+
+test "the aim carries over from one throw to the next" {
+  var relay = Relay.new(1)
+  aim_at(edit relay, places: 1, lead: 0, forward: 20)
+  aim = relay.aim
+  throw_and_catch(edit relay, :stand)
+  expect relay.is_holding(1) and relay.aim == aim and aim != Aim {}
+}
+
+// Returns a run in which the egg has just been caught by a monkey who's running and dipping.
+fn just_caught() -> Relay {
+  var relay = Relay.new(1)
+  aim_at(edit relay, places: 2, lead: 1500, forward: 18)
+  throw_and_catch(edit relay, :run_and_dip)
+  relay
+}
+
+test "a throw takes on the thrower's velocity, both along and down" {
+  var relay = just_caught()
+  thrower = relay.troop[relay.player].velocity()
+  expect thrower.x == 4000 and thrower.y < -1000
+
+  set_aim(edit relay, Aim { forward: 8, upward: 20 })
+  relay.throw()
+  expect relay.egg is :flying(flight) and flight.velocity == Vector { x: 6000, y: 5000 + thrower.y }
+}
+
+test "a catcher stops within 20 cm, and its bough settles after it has thrown" {
+  var relay = just_caught()
+  caught_at = relay.troop[2].x
+  relay.throw()
+  wait(edit relay, 6)
+  expect relay.troop[2].x - caught_at <= 200
+  expect relay.troop[2].velocity().distance(Vector { x: 0, y: 0 }) < 100
+}
+
 test "running with the egg softens a catch" (seed: Int) {
   var standing = Relay.new(seed), running = Relay.new(seed)
   pass_standing(edit standing)

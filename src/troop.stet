@@ -13,6 +13,8 @@ const steepest_step = 1500
 // Adds monkeys until there's one at `x` or beyond.
 pub fn extend_to(edit troop: List<Monkey>, x: Int, edit rng: random.Rng) {
   claim troop.size > 0 and (old troop).is_prefix_of(troop)
+  claim troop[troop.size - 1].x >= x
+  claim every i in (old troop).size..troop.size { troop[i].pace is :still }
 
   if troop.is_empty() { troop.push(Monkey.new(first_bough)) }
   while troop[troop.size - 1].bough.root.x < x {
