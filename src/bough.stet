@@ -7,7 +7,7 @@ pub type Stiffness = Int where 14 <= it <= 22
 const damping = 3
 
 // It bends no further than this, which keeps the lowest bough off the ground.
-const deepest_sag = 2250
+pub const deepest_sag = 2250
 
 pub data Bough {
   // The end nearest the trunk of the part that a monkey can stand on, when nothing bends it.

@@ -1,6 +1,6 @@
 // A capuchin on its own bough. It can run along it, leap from it and press it down, but it never
 // leaves it for another, and never falls off.
-import ./bough { Bough }
+import ./bough { Bough, deepest_sag }
 import ./flight { Direction }
 import ./motion { Vector, approach, per_tick }
 
@@ -62,6 +62,8 @@ pub fn Monkey.velocity(self) -> Vector {
 }
 
 pub fn Monkey.can_reach(self, point: Vector) -> Bool {
+  claim result == (-1500 <= point.x - @x <= 1000 and 0 <= point.y - @feet().y <= 1750)
+
   -reach_behind <= point.x - @x <= reach_ahead and @feet().y <= point.y <= @hands().y + reach_above
 }
 
@@ -89,6 +91,14 @@ fn Monkey.leap(edit self) {
 pub fn Monkey.tick(edit self) {
   // It never sets off by itself.
   claim if old @pace is :still { @pace is :still and (old @speed != 0 or @x == old @x) }
+
+  // The velocity that a catch and a throw go by is how it really moves. It only differs on a tick
+  // that stops it short: at the end of its bough, at a landing or at the bough's deepest bend.
+  claim @hands().x == (old self).hands().x + per_tick(@velocity().x)
+    or (@velocity().x == 0 and (@x == @bough.root.x or @x == @bough.tip_x()))
+  claim @hands().y == (old self).hands().y + per_tick(@velocity().y)
+    or (old @footing is :airborne(_, _) and @footing is :perched)
+    or (@velocity().y == 0 and @bough.sag == deepest_sag)
 
   @run()
   @bough.tick(@load())

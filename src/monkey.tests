@@ -77,6 +77,17 @@ test "a leap from a rising bough goes higher" {
   expect sprung.wait(60).max() is some(high) and plain.wait(60).all(height => height + 500 < high)
 }
 
+test "its velocity is how it moves, as it runs, dips or leaps" {
+  var monkey = resting()
+  monkey.steer(each(:right, :down, :up))
+  _ = monkey.wait(5)
+  before = monkey.hands()
+  monkey.tick()
+  velocity = monkey.velocity()
+  expect monkey.hands().minus(before) == Vector { x: velocity.x / 30, y: velocity.y / 30 }
+  expect velocity.distance(Vector { x: 0, y: 0 }) > 2000
+}
+
 test "it reaches from its tail to a meter ahead, and from its feet to just above its hands" {
   monkey = resting()
   for (x, y) in [(-500, 3723), (2000, 5473)] { expect monkey.can_reach(Vector { x, y }) }

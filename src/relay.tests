@@ -114,6 +114,43 @@ test "dipping the bough softens the catch of a steep lob" (seed: Int) {
   expect running.shell.damage > dipping.shell.damage
 }
 
+// Has the flying egg arrive in the catcher's hands on the next tick, with this velocity.
+fn Relay.deliver(edit self, velocity: Vector) {
+  before_gravity = velocity.plus(Vector { x: 0, y: 120 })
+  @egg = :flying(Flight { position: @troop[@player].hands(), velocity: before_gravity })
+  @tick()
+}
+
+test "a catch costs by how fast the egg moves as a running catcher sees it" {
+  (slip, damage) = each(
+    (Vector { x: 0, y: 0 }, 0),
+    (Vector { x: 1200, y: -1600 }, 0),
+    (Vector { x: 1201, y: -1601 }, 1),
+    (Vector { x: -4000, y: 0 }, 14),      // The egg hangs still, and the catcher runs into it.
+    (Vector { x: -4000, y: -4000 }, 25),  // It falls as fast as the catcher runs.
+    (Vector { x: -8000, y: 0 }, 40),      // They meet head on, at the same speed.
+  )
+
+  var relay = Relay.new(1)
+  relay.throw()
+  relay.steer(:right)
+  for _ in 0..5 { relay.tick() }
+  var catcher = copy relay.troop[1]
+  catcher.tick()
+  relay.deliver(catcher.velocity().plus(slip))
+  expect relay.is_holding(1) and relay.shell.damage == damage
+  expect relay.last_catch == Catch { slip, damage }
+}
+
+test "a catch that's further back doesn't lower the score" {
+  var relay = Relay.new(1)
+  pass_standing(edit relay)
+  set_aim(edit relay, Aim { forward: 4, upward: -4 })
+  relay.throw()
+  relay.deliver(Vector { x: 0, y: 0 })
+  expect relay.is_holding(0) and relay.distance == relay.troop[1].x
+}
+
 test "a catch scores the catcher's distance from the start" {
   var relay = Relay.new(1)
   pass_standing(edit relay)
@@ -141,11 +178,8 @@ test "the catch that makes 100 damage breaks the egg, and still scores and count
   (before, after) = each((79, 99), (80, 100), (99, 119))
   relay.shell.absorb_catch(2000 + 150 * before, distance: 0)
   relay.throw()
-
-  // The egg lands in the catcher's hands at 5 m/s, which costs 20.
+  relay.deliver(Vector { x: 3000, y: -4000 })  // That's 5 m/s, which costs 20.
   hands = relay.troop[1].hands()
-  relay.egg = :flying(Flight { position: hands, velocity: Vector { x: 3000, y: -3880 } })
-  relay.tick()
   expect relay.shell.damage == after and relay.distance == hands.x
   expect relay.egg == if after < 100 { :held } else { :lost(:cracked, hands) }
 }
