@@ -28,6 +28,11 @@ pub data Flight { position: Vector, velocity: Vector }
 
 // Returns the flight one tick later.
 pub fn Flight.next(self) -> Flight {
+  // Only gravity acts on it, and it moves at its velocity, to within a millimeter.
+  claim result.velocity.x == @velocity.x and result.velocity.y == @velocity.y - 120
+  claim -30 < 30 * (result.position.x - @position.x) - @velocity.x < 30
+  claim -30 < 30 * (result.position.y - @position.y) - (@velocity.y - 60) < 30
+
   velocity = Vector { x: @velocity.x, y: @velocity.y - per_tick(gravity) }
 
   // Using the tick's average speed keeps it on a true parabola.

@@ -7,7 +7,7 @@ import ./motion { Vector, meter }
 import ./shell { Shell, catch_damage }
 import ./troop { extend_to, nearest_to, squared_gap }
 
-// The troop goes on this far past the egg, which is further than any throw.
+// The troop goes on this far past the egg, which takes in the receiver of any throw.
 const lookahead = 100 * meter
 
 pub type Loss = cracked | dropped | reclaimed
@@ -176,6 +176,9 @@ pub fn Relay.tick(edit self) {
   claim @shell.cracks.size
     == old @shell.cracks.size + if @shell.damage > old @shell.damage { 1 } else { 0 }
   claim @aim == old @aim
+
+  // The troop never runs out.
+  claim @troop[@troop.size - 1].x >= @egg_position().x + 100 * meter
 
   // A held egg is only lost to the bird, who has to come to the holder's hands for it.
   claim if old @egg is :held {

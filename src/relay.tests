@@ -25,6 +25,33 @@ test "the egg flies along the path that was shown" (seed: Int, aim: Aim) {
   expect relay.egg is :lost(:dropped, _)
 }
 
+test "a throw from a running leap goes to the nearest monkey in the whole forest" (
+  seed: Int,
+  aim: Aim,
+) {
+  var relay = Relay.new(seed)
+
+  // The holder is set moving as a catcher can be, with a leap off its rebounding bough.
+  relay.troop[0].steer(:down)
+  for _ in 0..22 { relay.tick() }
+  relay.troop[0].steer(:right)
+  for _ in 0..4 { relay.tick() }
+  relay.troop[0].steer(:up)
+  set_aim(edit relay, each(aim, Aim { forward: 28, upward: 28 }))
+  plan = relay.plan() else panic("the first monkey has the egg")
+
+  var forest = copy relay.troop, rng = copy relay.rng
+  extend_to(edit forest, 300 * meter, edit rng)
+  gaps = forest.map(monkey => {
+    hands = monkey.hands()
+    plan.path
+      .map(step => (step.position.x - hands.x).pow(2) + (step.position.y - hands.y).pow(2))
+      .min()
+  })
+
+  expect gaps[plan.receiver] == gaps[1..].filter_map(gap => gap).min()
+}
+
 test "a long throw skips a monkey" {
   var relay = Relay.new(1)
   aim_at(edit relay, places: 2, lead: 0, forward: 22)

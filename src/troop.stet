@@ -55,12 +55,21 @@ pub fn nearest_to(path: [Flight], troop: [Monkey], thrower: Size) -> Size {
       or squared_gap(path, troop[result].hands()) <= squared_gap(path, troop[other].hands())
   }
 
+  claim every later in result + 1..troop.size {
+    later == thrower
+      or squared_gap(path, troop[result].hands()) < squared_gap(path, troop[later].hands())
+  }
+
   var nearest: Size = if thrower == 0 { 1 } else { 0 }
   var smallest = squared_gap(path, troop[nearest].hands())
   for index, monkey in troop {
     invariant nearest < troop.size and smallest == squared_gap(path, troop[nearest].hands())
     invariant every other in 0..index {
       other == thrower or smallest <= squared_gap(path, troop[other].hands())
+    }
+
+    invariant every later in nearest + 1..index {
+      later == thrower or smallest < squared_gap(path, troop[later].hands())
     }
 
     gap = squared_gap(path, monkey.hands())
