@@ -1,39 +1,7 @@
-// A Session runs the view with no terminal.
-import extra/tui { Frame }
 import ./flight { Aim }
 import ./players { aim_at, set_aim }
+import ./screen { Columns, Passes, Rows, Screen, down, left, right, up }
 import ./screenshot { Screenshot, cap, fur, gold }
-
-const up = "\x1b[A"
-const down = "\x1b[B"
-const left = "\x1b[D"
-const right = "\x1b[C"
-
-type Screen { app: App, session: ui.Session, columns: Int }
-
-fn Screen.new(size: (Int, Int) = (80, 24), seed: Int = 1) -> Screen {
-  var screen = Screen { app: App.new(seed), session: ui.Session.new(size), columns: size.0 }
-  _ = screen.render()
-  screen
-}
-
-fn Screen.render(edit self) -> Frame {
-  @session.render((edit provider) => with ui.View = edit provider { show(edit @app) })
-}
-
-fn Screen.press(edit self, keys: Str) {
-  @session.send_keys(keys)
-  _ = @render()
-}
-
-fn Screen.wait(edit self, time: Duration) {
-  for _ in 0..time.ms() / 10 {
-    @session.advance(10ms)
-    _ = @render()
-  }
-}
-
-fn Screen.shows(edit self, text: Str) -> Bool { @render().text().contains(text) }
 
 // Returns the columns in which the highlight's gold fur is drawn.
 fn Screen.gold_columns(edit self) -> List<Int> {
@@ -128,8 +96,7 @@ test "time runs at half speed as the egg nears the catcher" {
 
 // Returns the pixel, from the left of the picture, that's under the middle of a monkey's head.
 fn Screen.head_x(self, shot: Screenshot, monkey: Size) -> Int {
-  left_edge = @app.camera.x.floor_div(250) - min(@columns.ceil_div(shot.zoom) / 3, 40)
-  @app.relay.troop[monkey].x.floor_div(250) - 2 - left_edge
+  @pixel_x(shot, @app.relay.troop[monkey].x) - 2
 }
 
 // Expects that the monkey is gold with the pointer just above it, in color or without, and that
@@ -238,35 +205,6 @@ test "the bird hides neither the pointer nor the receiver" {
 test "a short terminal has room for the pointer above a high receiver" {
   var screen = Screen((40, 12), seed: 4)
   screen.expect_pointer(1)
-}
-
-type Columns = Int where 40 <= it <= 250
-type Rows = Int where 12 <= it <= 72
-type Lead = Int where 0 <= it <= 5500
-type Rest = Int where 0 <= it <= 20
-
-// The catcher runs under the egg, presses `last_key` as it arrives, and holds it for `rest` ticks.
-data Pass { is_long: Bool, lead: Lead, last_key: Direction, rest: Rest }
-type Passes = List<Pass> where it.size <= 4
-
-// A pass that loses the egg is taken back, so the egg is always held afterward.
-fn Screen.play(edit self, pass: Pass) {
-  var app = copy @app
-  aim_at(edit app.relay, places: if pass.is_long { 2 } else { 1 }, pass.lead, forward: 18)
-  app.relay.throw()
-  while app.relay.egg is :flying(flight) {
-    catcher = app.relay.troop[app.relay.player]
-    if flight.position.distance(catcher.hands()) < 1000 {
-      app.relay.steer(pass.last_key)
-    } else if flight.position.x >= catcher.x - 1000 {
-      app.relay.steer(:right)
-    }
-
-    app.tick()
-  }
-
-  for _ in 0..pass.rest { app.tick() }
-  if app.relay.egg is :held { @app = app }
 }
 
 // Expects that the screen marks just the monkey that a throw then makes the player, and that it
