@@ -8,6 +8,8 @@ import ./sprites
 pub const gold: Color = :rgb(255, 196, 40)
 pub const fur: Color = :rgb(190, 110, 46)
 pub const cap: Color = :rgb(104, 44, 20)
+pub const path_dot: Color = :rgb(150, 215, 205)
+const edge_mark: Color = :rgb(255, 208, 40)
 
 // Half of a cell. A terminal with no color shows only whether the cell's glyph fills it.
 data Dot { color: Color = :usual, is_filled: Bool = false }
@@ -53,6 +55,14 @@ fn Screenshot.at(self, x: Int, y: Int) -> Dot {
 
 pub fn Screenshot.color_at(self, x: Int, y: Int) -> Color { @at(x, y).color }
 
+// Returns whether a pixel is on the screen, and its cell shows only the backdrop, color or no
+// color.
+pub fn Screenshot.is_blank(self, x: Int, y: Int) -> Bool {
+  if not (0 <= x < @width and 0 <= y < @height) { return false }
+  cell = [y * @zoom, (y * @zoom) ^ 1].map(half => @dots[half][x * @zoom])
+  cell.all(dot => not dot.is_filled and dot.color != edge_mark)
+}
+
 fn Screenshot.pixels_where(self, is_wanted: fn(Int, Int) -> Bool) -> List<(Int, Int)> {
   var pixels = List<(Int, Int)>()
   for y in 0..@height {
@@ -84,9 +94,14 @@ fn Screenshot.find(self, draw: fn(edit Picture)) -> List<(Int, Int)> {
   )
 }
 
+// Returns the bottom left corner of each place where all of a sprite shows.
+pub fn Screenshot.places_of(self, sprite: [Str]) -> List<(Int, Int)> {
+  @find((edit picture) => picture.stamp(0, 0, sprite))
+}
+
 // Returns the tip of each pointer.
 pub fn Screenshot.pointers(self) -> List<(Int, Int)> {
-  @find((edit picture) => picture.stamp(0, 0, sprites.pointer)).map(((x, y)) => (x + 2, y))
+  @places_of(sprites.pointer).map(((x, y)) => (x + 2, y))
 }
 
 // Returns whether a terminal with no color shows a pointer with this tip, and a blank all round it.
@@ -117,4 +132,13 @@ pub fn Screenshot.edge_marks(self) -> List<(Text, Int)> {
   }
 
   marks
+}
+
+// Returns whether it shows just what a taller picture does, from this height up.
+pub fn Screenshot.is_band_of(self, whole: Screenshot, bottom: Int) -> Bool {
+  // A blank pixel takes its color from its cell, so the backdrop isn't compared.
+  @pixels_where((x, y) => {
+    (here, there) = (@at(x, y), whole.at(x, y + bottom))
+    (here.is_filled or there.is_filled) and here.color != there.color
+  }).is_empty()
 }
