@@ -1,8 +1,8 @@
 // Reads the picture back, and compares it with what happens in the game.
 import ./flight { Aim, Direction }
-import ./players { set_aim }
+import ./players { pass_standing, set_aim }
 import ./screen { Columns, Passes, Screen }
-import ./screenshot { Screenshot, path_dot }
+import ./screenshot { Screenshot, feather, path_dot, wood }
 
 // A terminal this tall has the ground at the bottom of its picture.
 type TallRows = Int where 24 <= it <= 72
@@ -121,4 +121,107 @@ test "a short terminal shows a band of what a tall one does" {
   expect band.pixels_of(path_dot).size > 0
   scrolls = List.filled_by(whole.height - band.height + 1, scroll => scroll)
   expect scrolls.any(scroll => band.is_band_of(whole, scroll))
+}
+
+test "the catcher is gold, and is drawn where it is, for as long as the egg flies" {
+  var screen = Screen()
+  screen.press(" ")
+  screen.app.relay.steer(each(Direction.all))
+  while screen.app.relay.egg is :flying(_) {
+    shot = Screenshot(screen.render())
+    (x, y) = screen.pixel_of(shot, screen.app.relay.troop[1].feet())
+    highlight = shot.pixels_of(screenshot.gold)
+    expect highlight.all(dot => x - 7 <= dot.0 <= x + 2 and y <= dot.1 <= y + 6)
+    expect highlight.any(dot => dot.1 == y) and shot.pointers() == []
+    screen.app.tick()
+  }
+}
+
+test "in any game, the gold stays on the monkey that I became" (
+  seed: Int,
+  passes: Passes,
+  aim: Aim,
+  ticks: Ticks,
+) {
+  var screen = Screen((160, 24), seed)
+  for pass in passes { screen.play(pass) }
+  set_aim(edit screen.app.relay, aim)
+  screen.press(" ")
+  _ = screen.fly(ticks)
+  shot = Screenshot(screen.render())
+  x = screen.pixel_x(shot, screen.app.relay.troop[screen.app.relay.player].x)
+  highlight = shot.pixels_of(screenshot.gold)
+  expect highlight.all(dot => x - 7 <= dot.0 <= x + 2)
+
+  // The bird may hide a catcher who's behind the egg, and the close-up one who's at the right.
+  if 40 <= x < 140 { expect highlight.size > 0 }
+}
+
+test "a bough dips and springs back under its monkey's feet" {
+  var screen = Screen(), heights = Set<Int>()
+  set_aim(edit screen.app.relay, Aim { forward: 8, upward: 28 })
+  screen.press(" ")
+  screen.app.relay.steer(:down)
+  for _ in 0..45 {
+    screen.app.tick()
+    shot = Screenshot(screen.render())
+    (x, y) = screen.pixel_of(shot, screen.app.relay.troop[screen.app.relay.player].feet())
+    expect shot.color_at(x - 2, y - 1) == wood
+    heights.add(y)
+  }
+
+  expect heights.size >= 5
+}
+
+test "a held egg is drawn at its holder's hands" {
+  var screen = Screen()
+  if each(false, true) { screen.pass() }
+  shot = Screenshot(screen.render())
+  (x, y) = screen.pixel_of(shot, screen.app.relay.troop[screen.app.relay.player].hands())
+  expect shot.places_of(sprites.egg).has((x + 1, y - 1))
+}
+
+// Passes to the next monkey, who stands still, and gives the camera a second to follow.
+fn Screen.pass(edit self) {
+  pass_standing(edit @app.relay)
+  for _ in 0..30 { @app.tick() }
+}
+
+test "an egg that's dropped or cracked is drawn broken, and then nobody is gold" {
+  var screen = Screen()
+  is_dropped = each(true, false)
+  if is_dropped {
+    set_aim(edit screen.app.relay, Aim { forward: 4, upward: 0 })
+    screen.press(" ")
+    screen.wait(3s)
+  } else {
+    while screen.app.relay.egg is :held { screen.pass() }
+  }
+
+  shot = Screenshot(screen.render())
+  (x, y) = screen.pixel_of(shot, screen.app.relay.egg_position())
+  expect shot.places_of(sprites.broken_egg) == [if is_dropped { (x - 3, 0) } else { (x, y - 2) }]
+  expect shot.pixels_of(screenshot.gold) == []
+}
+
+test "the bird is always in sight, and for the last two meters is drawn just where she is" {
+  var screen = Screen(), has_come_near = false
+  screen.pass()
+  while screen.app.relay.egg is :held {
+    shot = Screenshot(screen.render())
+    bird = screen.app.relay.bird
+    (x, y) = screen.pixel_of(shot, bird.position)
+
+    // Her brow is her foremost feather, just behind her beak and above it.
+    brow = shot.pixels_of(feather).max_by(dot => dot) else panic("she's out of sight")
+    expect brow.1 == y + 2 and x - 3 <= brow.0 < screen.pixel_x(shot, screen.app.relay.troop[1].x)
+    if bird.gap_to(screen.app.relay.egg_position()) <= 2 * meter {
+      expect brow.0 == x - 3
+      has_come_near = true
+    }
+
+    for _ in 0..10 { screen.app.tick() }
+  }
+
+  expect has_come_near
 }

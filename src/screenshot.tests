@@ -8,6 +8,8 @@ import ./sprites
 pub const gold: Color = :rgb(255, 196, 40)
 pub const fur: Color = :rgb(190, 110, 46)
 pub const cap: Color = :rgb(104, 44, 20)
+pub const wood: Color = :rgb(134, 94, 44)
+pub const feather: Color = :rgb(236, 42, 38)
 pub const path_dot: Color = :rgb(150, 215, 205)
 const edge_mark: Color = :rgb(255, 208, 40)
 
