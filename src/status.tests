@@ -1,4 +1,7 @@
+import ./flight { Aim, Direction }
 import ./motion { Vector }
+import ./players { aim_at, pass_running, pass_standing, set_aim, throw_and_catch, wait }
+import ./screen { Screen }
 
 fn verdict_on(x: Int, y: Int, damage: Size) -> Text {
   verdict(Catch { slip: Vector { x, y }, damage }).text
@@ -16,4 +19,96 @@ test "the record lists every crack" {
   expect crack_record([]) == "No catch left a crack."
   expect crack_record([Crack { distance: 6900, damage: 4 }, Crack { distance: 21_000, damage: 17 }])
     == "2 cracks: +4 at 6m, +17 at 21m"
+}
+
+fn Screen.top_line(edit self) -> Text { @render().text().lines()[0] }
+
+fn Screen.bottom_line(edit self) -> Text { @render().text().lines()[23] }
+
+fn Screen.color_of(edit self, words: Str) -> Color? {
+  runs = @render().runs().flat_map(row => row)
+  runs.first_where(run => run.text.contains(words))?.style.color
+}
+
+test "the top line has the score, the damage, the bird and the best score" {
+  var screen = Screen()
+  expect screen.top_line() == " Carried 0 m   Damage 0/100 ░░░░░░░░░░   Bird 12 m behind   Best 0 m"
+
+  for _ in 0..2 { pass_standing(edit screen.app.relay) }
+  screen.app.tick()
+  expect screen.app.relay.troop[2].x / 1000 == 13 and screen.app.relay.shell.damage == 40
+  expect screen.top_line()
+    == " Carried 13 m   Damage 40/100 ████░░░░░░   Bird 17 m behind   Best 13 m"
+}
+
+test "the top line has the bird's true gap to the egg, held or flying, in red under 5 m" {
+  var screen = Screen(), gaps = Set<Int>()
+  aim_at(edit screen.app.relay, places: 1, lead: 0, forward: 16)
+  screen.press(" ")
+  while screen.app.relay.egg is not :lost(_, _) {
+    gap = (screen.app.relay.egg_position().x - screen.app.relay.bird.position.x) / 1000
+    expect screen.top_line().contains("Bird {gap} m behind")
+    expect (screen.color_of("Bird") == :red) == (gap < 5)
+    gaps.add(gap)
+    for _ in 0..5 { screen.app.tick() }
+  }
+
+  expect gaps.keys().sorted() == List.filled_by(16, gap => gap)
+}
+
+test "a throw adds nothing to the top line's score until it's caught" {
+  var screen = Screen()
+  screen.press(" ")
+  screen.wait(1s)
+  expect screen.app.relay.egg_position().x > 3 * meter
+  expect screen.top_line().starts_with(" Carried 0 m ") and screen.top_line().ends_with("Best 0 m")
+}
+
+test "the speed gap is how fast the egg moves as the catcher sees it, however the catcher moves" {
+  var screen = Screen(), has_moved = false
+  screen.press(" ")
+  screen.app.relay.steer(each(Direction.right, :up, :down))
+  while screen.app.relay.egg is :flying(flight) {
+    catcher = screen.app.relay.troop[1].velocity()
+    (across, up) = (F64(flight.velocity.x - catcher.x), F64(flight.velocity.y - catcher.y))
+    speed = (across * across + up * up).sqrt().floor()
+    expect screen.bottom_line().starts_with(" Speed gap {(speed / 1000.0).to_fixed(1)} m/s ")
+
+    // It's green just when a catch would be free.
+    expect (screen.color_of("Speed gap") == :green) == (speed <= 2000.0)
+    has_moved = has_moved or catcher.x.abs() + catcher.y.abs() > 2000
+    screen.app.tick()
+  }
+
+  expect has_moved
+}
+
+test "the summary says how the run ended, and gives the score" {
+  var screen = Screen()
+  edit relay = screen.app.relay
+  pass_standing(edit relay)
+  loss = each(Loss.all)
+  match loss {
+    :cracked => while relay.egg is :held { pass_standing(edit relay) }
+    :dropped => {
+      set_aim(edit relay, Aim { forward: 8, upward: 0 })
+      throw_and_catch(edit relay, :stand)
+    }
+    :reclaimed => wait(edit relay, 20)
+  }
+
+  (title, score) = match loss {
+    :cracked => ("One crack too many", 42)
+    :dropped => ("Splat", 6)
+    :reclaimed => ("Mother has her egg back", 6)
+  }
+
+  expect screen.shows(title) and screen.shows("You carried the egg {score} m.")
+}
+
+test "the damage counts in full past 100, and the bar stops there" {
+  var screen = Screen()
+  while screen.app.relay.egg is :held { pass_standing(edit screen.app.relay) }
+  expect screen.app.relay.egg_position().x / 1000 == 42 and screen.app.relay.shell.damage == 115
+  expect screen.top_line().starts_with(" Carried 42 m   Damage 115/100 ██████████   Bird ")
 }
