@@ -16,6 +16,8 @@ pub type App {
   pub is_paused: Bool = false,
   seed: Int,
 }
+  // The best score outlasts a restart.
+  claim every method { @best >= old @best }
 
 pub fn App.new(seed: Int) -> App {
   relay = Relay.new(seed)
@@ -34,6 +36,8 @@ pub fn App.time_per_tick(self) -> Duration {
 }
 
 pub fn App.tick(edit self) {
+  claim @best == max(old @best, @relay.distance)
+
   @relay.tick()
   @best = max(@best, @relay.distance)
   target = subject(@relay)
@@ -41,4 +45,9 @@ pub fn App.tick(edit self) {
 }
 
 // Starts a run in a new forest. The seed only names a forest, so it may wrap.
-pub fn App.restart(edit self) { self = App { ..App.new(@seed +% 1), best: @best } }
+pub fn App.restart(edit self) {
+  claim @best == old @best
+  claim @relay.is_holding(0) and @relay.distance == 0 and @relay.shell.damage == 0
+
+  self = App { ..App.new(@seed +% 1), best: @best }
+}

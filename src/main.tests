@@ -2,6 +2,8 @@
 import sockets { FakeSignals }
 import system { FakeEnv, FakeLog, FakeStdin, FakeStdout }
 import unix { FakeTerminal }
+import ./flight { Aim }
+import ./players { set_aim }
 
 with Env = FakeEnv.new(),
   Log = FakeLog.new(),
@@ -35,4 +37,21 @@ test "the terminal is put back after SIGTERM" {
 test "it says so if there's no terminal" {
   Terminal.attached = false
   expect main() == 1 and Log.lines.any(line => line.contains("can't use the terminal"))
+}
+
+test "the seed on the command line picks the forest" {
+  run_as_written()
+  seed = each(1..=4)
+  Env.arguments = ["{seed}"]
+  Stdin.after(1s, "\x1b[C".repeat(12) + "\x1b[A".repeat(14))
+  Stdin.after(2s, "q")
+  expect main() == 0
+
+  // The last mark drawn, for the hardest throw's receiver, shows how far apart the trees are.
+  var relay = App.new(seed).relay
+  set_aim(edit relay, Aim { forward: 28, upward: 28 })
+  relay.throw()
+  output = Stdout.out.utf8_lossy()
+  marks = output.split_text(" m ▶").list()
+  expect marks[marks.size - 2].ends_with(" {relay.troop[relay.player].x / 1000}")
 }

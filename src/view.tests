@@ -82,6 +82,35 @@ test "a pause stops time and the controls, until it's ended" {
   expect not screen.shows("Paused") and screen.app.relay.egg != before.egg
 }
 
+test "nothing can be aimed or thrown while the help is open" {
+  var screen = Screen()
+  screen.press("p{up} ")
+  expect screen.app.relay.is_holding(0) and screen.app.relay.aim == Aim {}
+
+  // The keys aren't saved up for later, either.
+  screen.press("p")
+  screen.wait(100ms)
+  expect screen.app.relay.is_holding(0) and screen.app.relay.aim == Aim {}
+}
+
+test "each arrow reaches the game as itself, and moves no holder" {
+  (key, aim) = each(
+    (left, Aim { forward: 15, upward: 11 }),
+    (right, Aim { forward: 17, upward: 11 }),
+    (up, Aim { forward: 16, upward: 12 }),
+    (down, Aim { forward: 16, upward: 10 }),
+  )
+
+  var screen = Screen()
+  screen.press("{down.repeat(3)} ")
+  screen.wait(3s)
+  holder = screen.app.relay.troop[1]
+  screen.press(key)
+  screen.wait(300ms)
+  expect screen.app.relay.is_holding(1) and screen.app.relay.aim == aim
+  expect screen.app.relay.troop[1] == holder
+}
+
 test "time runs at half speed as the egg nears the catcher" {
   var screen = Screen()
   screen.press(" ")
