@@ -35,6 +35,7 @@ None.
   12 m behind. She's drawn nearer than she is, to stay in sight, and the top line has the true gap.
 - She reaches the egg, held or in the air, once she has caught up with it along the forest and is
   within half a meter of its height. She never gets ahead of it.
+- Under 64 columns, the top line drops the damage bar and some words, so that her gap still fits.
 - R starts in a new forest. The best score lasts until the program ends, and nothing is saved.
 - A receiver is in view if the screen's left and right edges leave its whole head. It then has the
   whole pointer above it, with a blank border, in front of everything else in the picture.

@@ -7,6 +7,9 @@ import ./shell { Crack, breaking_damage, catch_damage }
 
 const bar_width = 10
 
+// The full top line needs this many columns to get as far as the bird.
+const full_line_width = 64
+
 fn meters(length: Int) -> Text { "{length / meter} m" }
 
 fn plain(text: Str) -> Run { Run { text } }
@@ -22,19 +25,34 @@ table color_of_catch(damage: Size) -> Color {
 }
 
 pub fn score_line(relay: Relay, best: Int) {
+  ui.with_size(height: :fixed(1), (columns, _) => {
+    ui.styled_text(score_runs(relay, best, is_narrow: columns < full_line_width), wraps: false)
+  })
+}
+
+// The bird is drawn nearer than she is, so a narrow line makes room for her true gap.
+fn score_runs(relay: Relay, best: Int, is_narrow: Bool) -> List<Run> {
   damage = relay.shell.damage
-  filled = min(damage * bar_width / breaking_damage, bar_width)
   gap = relay.bird.gap_to(relay.egg_position())
-  runs: List<Run> = [
+  gap_color: Color = if gap < 5 * meter { :red } else { :usual }
+  if is_narrow {
+    return [
+      bold(" Carried {meters(relay.distance)}"),
+      plain("  Damage {damage}"),
+      bold("  Bird {meters(gap)}", gap_color),
+      plain("  Best {meters(best)}"),
+    ]
+  }
+
+  filled = min(damage * bar_width / breaking_damage, bar_width)
+  [
     bold(" Carried {meters(relay.distance)}"),
     plain("   Damage {damage}/{breaking_damage} "),
     bold("█".repeat(filled), :red),
     plain("░".repeat(bar_width - filled)),
-    bold("   Bird {meters(gap)} behind", if gap < 5 * meter { :red } else { :usual }),
+    bold("   Bird {meters(gap)} behind", gap_color),
     plain("   Best {meters(best)}"),
   ]
-
-  ui.styled_text(runs, wraps: false)
 }
 
 pub fn advice_line(relay: Relay) {

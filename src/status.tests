@@ -56,6 +56,13 @@ test "the top line has the bird's true gap to the egg, held or flying, in red un
   expect gaps.keys().sorted() == List.filled_by(16, gap => gap)
 }
 
+test "the score, the damage and the bird's gap fit on any terminal from 40 columns up" {
+  var screen = Screen((each(40..=80), 12))
+  while screen.app.relay.egg is :held { pass_standing(edit screen.app.relay) }
+  line = screen.top_line()
+  expect ["Carried 42 m", "Damage 115", "Bird 19 m"].all(words => line.contains(words))
+}
+
 test "a throw adds nothing to the top line's score until it's caught" {
   var screen = Screen()
   screen.press(" ")
