@@ -1,7 +1,8 @@
 # Notes
 
 ## Open questions
-None.
+- How near does the bird have to be to reach the egg (rule 8)? The spec doesn't say. For now she has
+  to be level with it, and within half a meter of its height, which is where she's seen to touch it.
 
 ## Rules that must always hold
 1. The egg never has two holders, and it changes hands only by a throw and a catch.
@@ -30,6 +31,8 @@ None.
 - The aim carries over from one throw to the next.
 - A leap from a rising branch goes higher.
 - Time runs at half speed while the egg is within 2.5 m of the catcher's hands.
+- The difference in speed is rounded down to a whole millimeter per second. The bottom line shows it
+  to 0.1 m/s, and is green just when a catch would be free.
 - The catch that breaks the egg still scores, and its damage counts in full, even past 100.
 - The bird waits for the first throw, then keeps getting faster, and hurries when she's more than
   12 m behind. She's drawn nearer than she is, to stay in sight, and the top line has the true gap.

@@ -113,6 +113,15 @@ pub fn Relay.plan(self) -> Plan? {
     }
   }
 
+  // A tie goes to the later monkey, who's further from the bird.
+  claim if result is some(plan) {
+    every later in plan.receiver + 1..@troop.size {
+      later == @player
+        or squared_gap(plan.path, @troop[plan.receiver].hands())
+          < squared_gap(plan.path, @troop[later].hands())
+    }
+  }
+
   if @egg is not :held { return none }
   holder = @troop[@player]
   path =

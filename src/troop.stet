@@ -68,10 +68,6 @@ pub fn nearest_to(path: [Flight], troop: [Monkey], thrower: Size) -> Size {
       other == thrower or smallest <= squared_gap(path, troop[other].hands())
     }
 
-    invariant every later in nearest + 1..index {
-      later == thrower or smallest < squared_gap(path, troop[later].hands())
-    }
-
     gap = squared_gap(path, monkey.hands())
     if index != thrower and gap <= smallest { (nearest, smallest) = (index, gap) }
   }
