@@ -38,9 +38,13 @@ test "a throw from a running leap goes to the nearest monkey in the whole forest
   for _ in 0..4 { relay.tick() }
   relay.troop[0].steer(:up)
   set_aim(edit relay, each(aim, Aim { forward: 28, upward: 28 }))
-  plan = relay.plan() else panic("the first monkey has the egg")
+  relay.expect_nearest_in_forest()
+}
 
-  var forest = copy relay.troop, rng = copy relay.rng
+// Expects that no monkey is nearer the path than the receiver, even among those not yet grown.
+fn Relay.expect_nearest_in_forest(self) {
+  plan = @plan() else panic("the egg is held")
+  var forest = copy @troop, rng = copy @rng
   extend_to(edit forest, 300 * meter, edit rng)
   gaps = forest.map(monkey => {
     hands = monkey.hands()
@@ -49,7 +53,27 @@ test "a throw from a running leap goes to the nearest monkey in the whole forest
       .min()
   })
 
-  expect gaps[plan.receiver] == gaps[1..].filter_map(gap => gap).min()
+  others = gaps[..@player] + gaps[@player + 1..]
+  expect gaps[plan.receiver] == others.filter_map(gap => gap).min()
+}
+
+test "a throw from a leap off a pumped bough goes to the nearest monkey, over 100 m away" {
+  var relay = Relay.new(131_475), tick = 0
+  set_aim(edit relay, Aim { forward: 28, upward: 28 })
+  relay.throw()
+
+  // The catcher pumps its bough, and meets the egg in a running leap.
+  while relay.egg is :flying(_) {
+    if tick is 5 | 55 | 65 | 71 | 87 { relay.steer(:down) }
+    if tick is 28 | 110 { relay.steer(:up) }
+    if tick == 107 { relay.steer(:right) }
+    relay.tick()
+    tick += 1
+  }
+
+  expect relay.is_holding(4)
+  relay.expect_nearest_in_forest()
+  expect relay.plan()?.receiver == 19
 }
 
 test "a long throw skips a monkey" {
