@@ -1,3 +1,4 @@
+import ./bough { Bough, Stiffness }
 import ./players {
   aim_at, pass_running, pass_standing, set_aim, taunt_the_bird, throw_and_catch, wait,
 }
@@ -74,6 +75,45 @@ test "a throw from a leap off a pumped bough goes to the nearest monkey, over 10
   expect relay.is_holding(4)
   relay.expect_nearest_in_forest()
   expect relay.plan()?.receiver == 19
+}
+
+// The ticks that a monkey spends on each part of a pump: it leaps, dips the bough, and lets it go.
+data Rhythm { leap: Beat, dip: Beat, rebound: Beat }
+type Beat = Int where 10 <= it <= 45
+
+// Pumps the highest bough for ten seconds, and returns its monkey in the fastest running leap that
+// it could have made in that time.
+fn best_leap(stiffness: Stiffness, rhythm: Rhythm) -> Monkey {
+  var monkey = Monkey.new(Bough { root: Vector { x: 0, y: 6000 }, length: 4000, stiffness })
+  var leaps = List<Monkey>()
+  for tick in 0..300 {
+    beat = tick % (rhythm.leap + rhythm.dip + rhythm.rebound)
+    if beat == 0 { monkey.steer(:up) }
+    if rhythm.leap <= beat < rhythm.leap + rhythm.dip { monkey.steer(:down) }
+    monkey.tick()
+
+    var leaper = copy monkey
+    leaper.steer(:right)
+    for _ in 0..4 { leaper.tick() }
+    leaper.steer(:up)
+    leaps.push(leaper)
+  }
+
+  leaps.max_by(leaper => leaper.velocity().y) else panic("there's a leap for each tick")
+}
+
+test "however a bough is pumped, the troop goes on past where the hardest throw lands" (
+  seed: Int,
+  stiffness: Stiffness,
+  rhythm: Rhythm,
+) {
+  var relay = Relay.new(seed)
+  relay.troop[0] = best_leap(stiffness, rhythm)
+  relay.tick()
+  set_aim(edit relay, Aim { forward: 28, upward: 28 })
+  plan = relay.plan() else panic("the first monkey has the egg")
+  expect plan.path.all(step => step.position.x <= relay.troop[relay.troop.size - 1].x)
+  relay.expect_nearest_in_forest()
 }
 
 test "a long throw skips a monkey" {
