@@ -7,8 +7,9 @@ import ./motion { Vector, meter }
 import ./shell { Shell, catch_damage }
 import ./troop { extend_to, nearest_to, squared_gap }
 
-// The troop goes on this far past the egg, which takes in the receiver of any throw.
-const lookahead = 100 * meter
+// The troop goes on this far past the egg, which takes in the receiver of any throw. The longest,
+// from a running leap off a pumped bough, goes about 110 m.
+const lookahead = 150 * meter
 
 pub type Loss = cracked | dropped | reclaimed
 
@@ -187,7 +188,7 @@ pub fn Relay.tick(edit self) {
   claim @aim == old @aim
 
   // The troop never runs out.
-  claim @troop[@troop.size - 1].x >= @egg_position().x + 100 * meter
+  claim @troop[@troop.size - 1].x >= @egg_position().x + 150 * meter
 
   // A held egg is only lost to the bird, who has to come to the holder's hands for it.
   claim if old @egg is :held {
