@@ -315,6 +315,29 @@ test "the bird takes a held egg as soon as she's at the holder's hands, and no s
   expect relay.egg == :lost(:reclaimed, hands) and relay.bird.position == hands
 }
 
+test "the bird isn't left ahead of an egg that breaks in the catcher's hands" {
+  var relay = Relay.new(1)
+  relay.shell.absorb_catch(2000 + 150 * 99, distance: 0)
+  relay.throw()
+
+  // The egg falls at the far end of the catcher's reach, with the bird just behind it.
+  position = relay.troop[1].hands().plus(Vector { x: 900, y: 0 })
+  relay.egg = :flying(Flight { position, velocity: Vector { x: 1000, y: -5000 } })
+  relay.bird = Bird.behind(position.plus(Vector { x: 11_900, y: 0 }))
+  relay.tick()
+  expect relay.egg is :lost(:cracked, _) and relay.bird.gap_to(relay.egg_position()) >= 0
+}
+
+test "the bird isn't left ahead of an egg that's dropped as it flies backward" {
+  var relay = Relay.new(1)
+  relay.throw()
+  position = Vector { x: 3000, y: 100 }
+  relay.egg = :flying(Flight { position, velocity: Vector { x: -3000, y: -8000 } })
+  relay.bird = Bird.behind(position.plus(Vector { x: 12_000, y: 0 }))
+  relay.tick()
+  expect relay.egg is :lost(:dropped, _) and relay.bird.gap_to(relay.egg_position()) >= 0
+}
+
 test "a good player who takes two seconds to aim gets a long way, but not away" {
   var relay = Relay.new(each(0..5))
   while relay.egg is :held {
