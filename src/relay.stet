@@ -202,6 +202,13 @@ pub fn Relay.tick(edit self) {
       and (@bird.position.x > old @bird.position.x or @bird.position.x == @egg_position().x)
   }
 
+  // She's never ahead of the egg, even on the tick that ends the run, and then she stays put.
+  claim if old @has_started and old @egg is not :lost(_, _) {
+    @bird.position.x <= @egg_position().x
+  }
+
+  claim if old @egg is :lost(_, _) { @bird == old @bird }
+
   for edit monkey in @troop { monkey.tick() }
   if @egg is :flying(flight) { @fly_to(flight.next()) }
   if @has_started and @egg is not :lost(_, _) { @chase() }
