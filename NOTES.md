@@ -37,7 +37,8 @@
 - The bird waits for the first throw, then keeps getting faster, and hurries when she's more than
   12 m behind. She's drawn nearer than she is, to stay in sight, and the top line has the true gap.
 - She reaches the egg, held or in the air, once she has caught up with it along the forest and is
-  within half a meter of its height. She never gets ahead of it.
+  within half a meter of its height. She never gets ahead of it, so she moves back with an egg that
+  does, as when a catch pulls it in to the hands.
 - Under 64 columns, the top line drops the damage bar and some words, so that her gap still fits.
 - R starts in a new forest. The best score lasts until the program ends, and nothing is saved.
 - A receiver is in view if the screen's left and right edges leave its whole head. It then has the

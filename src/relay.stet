@@ -209,9 +209,10 @@ pub fn Relay.tick(edit self) {
 
   claim if old @egg is :lost(_, _) { @bird == old @bird }
 
+  is_chased = @has_started and @egg is not :lost(_, _)
   for edit monkey in @troop { monkey.tick() }
   if @egg is :flying(flight) { @fly_to(flight.next()) }
-  if @has_started and @egg is not :lost(_, _) { @chase() }
+  if is_chased { @chase() }
   extend_to(edit @troop, @egg_position().x + lookahead, edit @rng)
 }
 
@@ -238,11 +239,11 @@ fn Relay.catch_egg(edit self, flight: Flight) {
   catcher.halt()
 }
 
-// She snatches the egg from a monkey's hands or out of the air.
+// She snatches the egg from a monkey's hands or out of the air, unless it has just broken.
 fn Relay.chase(edit self) {
-  require @has_started, @egg is not :lost(_, _)
+  require @has_started
 
   egg = @egg_position()
   @bird.chase(egg)
-  if @bird.has_reached(egg) { @egg = :lost(:reclaimed, egg) }
+  if @egg is not :lost(_, _) and @bird.has_reached(egg) { @egg = :lost(:reclaimed, egg) }
 }
