@@ -225,3 +225,8 @@ test "the bird is always in sight, and for the last two meters is drawn just whe
 
   expect has_come_near
 }
+
+test "the bird is in sight from the start on the smallest terminal" {
+  var screen = Screen((40, 12))
+  expect Screenshot(screen.render()).pixels_of(feather).size > 0
+}
