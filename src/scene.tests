@@ -230,3 +230,26 @@ test "the bird is in sight from the start on the smallest terminal" {
   var screen = Screen((40, 12))
   expect Screenshot(screen.render()).pixels_of(feather).size > 0
 }
+
+test "in any game, the bird's face is in sight, and never further back than she is" (
+  seed: Int,
+  columns: Columns,
+  rows: TallRows,
+  passes: Passes,
+  ticks: Ticks,
+) {
+  var screen = Screen((columns, rows), seed)
+  for pass in passes { screen.play(pass) }
+
+  // Once the egg is thrown, no receiver is drawn in front of her.
+  set_aim(edit screen.app.relay, Aim {})
+  screen.press(" ")
+  _ = screen.fly(ticks)
+  shot = Screenshot(screen.render())
+  (x, y) = screen.pixel_of(shot, screen.app.relay.bird.position)
+  if not (0 <= y + 2 < shot.height) { return }  // She has followed the egg out of the picture.
+
+  brow = shot.pixels_of(feather).max_by(dot => dot) else panic("she's out of sight")
+  expect brow.1 == y + 2
+  expect x - 3 <= brow.0 < screen.pixel_x(shot, screen.app.relay.egg_position().x)
+}
