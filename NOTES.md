@@ -36,6 +36,7 @@
 - The catch that breaks the egg still scores, and its damage counts in full, even past 100.
 - The bird waits for the first throw, then keeps getting faster, and hurries when she's more than
   12 m behind. She's drawn nearer than she is, to stay in sight, and the top line has the true gap.
+  Her face is never off the left edge.
 - She reaches the egg, held or in the air, once she has caught up with it along the forest and is
   within half a meter of its height. She never gets ahead of it, so she moves back with an egg that
   does, as when a catch pulls it in to the hands.

@@ -28,6 +28,9 @@ const edge_mark_style = Style {
 // A bough's trunk is this many pixels behind the part that's stood on.
 const trunk_offset = 7
 
+// At least this many pixels of the bird are in from the left edge, however narrow the screen is.
+const bird_face_width = 5
+
 // A rectangle of the picture's pixels, which includes its edges.
 data Area { left: Int, right: Int, bottom: Int, top: Int }
 
@@ -229,7 +232,8 @@ fn draw_bird(edit picture: Picture, window: Window, relay: Relay) {
   gap = relay.bird.gap_to(egg)
   shown_gap = min(gap, 2 * meter + (gap - 2 * meter) / 5)
   wings = if bird.x.floor_mod(400) < 200 { sprites.bird_wings_up } else { sprites.bird_wings_down }
-  picture.stamp(window.x(egg.x - shown_gap) - 15, window.y(bird.y) - 3, wings)
+  x = max(window.x(egg.x - shown_gap), bird_face_width)
+  picture.stamp(x - 15, window.y(bird.y) - 3, wings)
 }
 
 fn draw_egg(edit picture: Picture, window: Window, relay: Relay) {
