@@ -90,6 +90,23 @@ test "the speed gap is how fast the egg moves as the catcher sees it, however th
   expect has_moved
 }
 
+test "a catcher who dips or leaps too fast isn't told that the egg climbed or fell hard" {
+  (aim, key, false_words) = each(
+    (Aim { forward: 22, upward: 8 }, Direction.down, "It was climbing"),  // It falls at 1 m/s.
+    (Aim { forward: 22, upward: 13 }, Direction.up, "It fell hard"),      // It's still rising.
+  )
+
+  var screen = Screen(seed: 5)
+  edit relay = screen.app.relay
+  set_aim(edit relay, aim)
+  relay.throw()
+  for _ in 0..20 { relay.tick() }
+  relay.steer(key)
+  relay.steer(:right)
+  while relay.egg is :flying(_) { relay.tick() }
+  expect screen.shows("Crack!") and not screen.shows(false_words)
+}
+
 test "the summary says how the run ended, and gives the score" {
   var screen = Screen()
   edit relay = screen.app.relay
