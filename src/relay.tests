@@ -206,10 +206,11 @@ test "dipping the bough softens the catch of a steep lob" (seed: Int) {
 }
 
 // Has the flying egg arrive in the catcher's hands on the next tick, with this velocity.
-fn Relay.deliver(edit self, velocity: Vector) {
+pub fn deliver(edit relay: Relay, velocity: Vector) {
   before_gravity = velocity.plus(Vector { x: 0, y: 120 })
-  @egg = :flying(Flight { position: @troop[@player].hands(), velocity: before_gravity })
-  @tick()
+  position = relay.troop[relay.player].hands()
+  relay.egg = :flying(Flight { position, velocity: before_gravity })
+  relay.tick()
 }
 
 test "a catch costs by how fast the egg moves as a running catcher sees it" {
@@ -228,7 +229,7 @@ test "a catch costs by how fast the egg moves as a running catcher sees it" {
   for _ in 0..5 { relay.tick() }
   var catcher = copy relay.troop[1]
   catcher.tick()
-  relay.deliver(catcher.velocity().plus(slip))
+  deliver(edit relay, catcher.velocity().plus(slip))
   expect relay.is_holding(1) and relay.shell.damage == damage
   expect relay.last_catch == Catch { slip, damage }
 }
@@ -238,7 +239,7 @@ test "a catch that's further back doesn't lower the score" {
   pass_standing(edit relay)
   set_aim(edit relay, Aim { forward: 4, upward: -4 })
   relay.throw()
-  relay.deliver(Vector { x: 0, y: 0 })
+  deliver(edit relay, Vector { x: 0, y: 0 })
   expect relay.is_holding(0) and relay.distance == relay.troop[1].x
 }
 
@@ -269,7 +270,7 @@ test "the catch that makes 100 damage breaks the egg, and still scores and count
   (before, after) = each((79, 99), (80, 100), (99, 119))
   relay.shell.absorb_catch(2000 + 150 * before, distance: 0)
   relay.throw()
-  relay.deliver(Vector { x: 3000, y: -4000 })  // That's 5 m/s, which costs 20.
+  deliver(edit relay, Vector { x: 3000, y: -4000 })  // That's 5 m/s, which costs 20.
   hands = relay.troop[1].hands()
   expect relay.shell.damage == after and relay.distance == hands.x
   expect relay.egg == if after < 100 { :held } else { :lost(:cracked, hands) }

@@ -1,6 +1,7 @@
 import ./flight { Aim, Direction }
 import ./motion { Vector }
 import ./players { aim_at, pass_running, pass_standing, set_aim, throw_and_catch, wait }
+import ./relay { deliver }
 import ./screen { Screen }
 
 fn verdict_on(x: Int, y: Int, damage: Size) -> Text {
@@ -105,6 +106,44 @@ test "a catcher who dips or leaps too fast isn't told that the egg climbed or fe
   relay.steer(:right)
   while relay.egg is :flying(_) { relay.tick() }
   expect screen.shows("Crack!") and not screen.shows(false_words)
+}
+
+type Speed = Int where -8000 <= it <= 8000
+type Ticks = Int where 0 <= it <= 30
+
+// Says whether the words after a crack are true, given how the egg and its catcher were moving.
+fn is_true_of(words: Str, egg: Vector, catcher: Vector) -> Bool {
+  facts = [
+    ("It was going faster", egg.x > catcher.x.abs()),
+    ("It flew backward", -egg.x > catcher.x.abs()),
+    ("It was climbing", egg.y > catcher.y.abs()),
+    ("It fell hard", -egg.y > catcher.y.abs()),
+    ("You were outrunning it", catcher.x >= egg.x.abs()),
+    ("You ran back too fast", -catcher.x >= egg.x.abs()),
+    ("You rose too fast", catcher.y >= egg.y.abs()),
+    ("You fell too fast", -catcher.y >= egg.y.abs()),
+  ]
+
+  facts.any(((phrase, is_so)) => words.contains(phrase) and is_so)
+}
+
+test "whatever I'm told about a crack is true of the egg and of my monkey" (
+  across: Speed,
+  up: Speed,
+  keys: [Direction; 2],
+  ticks: Ticks,
+) {
+  var screen = Screen()
+  edit relay = screen.app.relay
+  relay.throw()
+  for key in keys { relay.steer(key) }
+  for _ in 0..ticks { relay.tick() }
+  egg = Vector { x: across, y: up }
+  deliver(edit relay, egg)
+  if relay.shell.damage == 0 { return }
+
+  catcher = relay.troop[1].velocity()
+  expect is_true_of(screen.bottom_line(), egg, catcher)
 }
 
 test "the summary says how the run ended, and gives the score" {
