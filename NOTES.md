@@ -33,6 +33,8 @@
 - Time runs at half speed while the egg is within 2.5 m of the catcher's hands.
 - The difference in speed is rounded down to a whole millimeter per second. The bottom line shows it
   to 0.1 m/s, and is green just when a catch would be free.
+- After a crack, the bottom line names the larger part of the mismatch, along or up and down, and
+  puts it down to the egg or the catcher, whichever was the faster that way.
 - The catch that breaks the egg still scores, and its damage counts in full, even past 100.
 - The bird waits for the first throw, then keeps getting faster, and hurries when she's more than
   12 m behind. She's drawn nearer than she is, to stay in sight, and the top line has the true gap.

@@ -16,8 +16,8 @@ pub type Loss = cracked | dropped | reclaimed
 // A held egg is in the player's hands, and nothing else records a holder, so there can't be two.
 pub type Egg = held | flying(Flight) | lost(Loss, Vector)
 
-// `slip` is the egg's velocity as its catcher saw it.
-pub data Catch { slip: Vector, damage: Size }
+// The velocities of the egg and its catcher as they met, and what that cost.
+pub data Catch { egg: Vector, catcher: Vector, damage: Size }
 
 pub type Relay {
   pub readonly troop: List<Monkey>,
@@ -230,7 +230,8 @@ fn Relay.catch_egg(edit self, flight: Flight) {
   difference = flight.velocity.distance(catcher.velocity())
   @shell.absorb_catch(difference, catcher.x)
   @last_catch = Catch {
-    slip: flight.velocity.minus(catcher.velocity()),
+    egg: flight.velocity,
+    catcher: catcher.velocity(),
     damage: catch_damage(difference),
   }
 

@@ -229,9 +229,10 @@ test "a catch costs by how fast the egg moves as a running catcher sees it" {
   for _ in 0..5 { relay.tick() }
   var catcher = copy relay.troop[1]
   catcher.tick()
-  deliver(edit relay, catcher.velocity().plus(slip))
+  egg = catcher.velocity().plus(slip)
+  deliver(edit relay, egg)
   expect relay.is_holding(1) and relay.shell.damage == damage
-  expect relay.last_catch == Catch { slip, damage }
+  expect relay.last_catch == Catch { egg, catcher: catcher.velocity(), damage }
 }
 
 test "a catch that's further back doesn't lower the score" {

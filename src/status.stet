@@ -1,6 +1,7 @@
 // The words around the picture: the score, advice on catching, and how a run ended.
 import extra/term_ui as ui
 import extra/tui { Color, Run, Style }
+import ./flight { Direction }
 import ./motion { meter }
 import ./relay { Catch, Loss, Relay }
 import ./shell { Crack, breaking_damage, catch_damage }
@@ -83,18 +84,27 @@ fn speed_gauge(difference: Size) -> Run {
   )
 }
 
+// Takes the way that the egg moved as its catcher saw it, and whether the egg was the faster of the
+// two along that line.
+table cause(slip: Direction, was_egg_faster: Bool) -> Str {
+  :right | true  => "It was going faster than you ran."
+  :right | false => "You ran back too fast."
+  :left  | true  => "It flew backward: run ← with it."
+  :left  | false => "You were outrunning it."
+  :up    | true  => "It was climbing: leap ↑ with it."
+  :up    | false => "You fell too fast."
+  :down  | true  => "It fell hard: dip ↓ just as it lands."
+  :down  | false => "You rose too fast."
+}
+
 // Names the larger part of the mismatch, so that the player knows what to try next.
 fn verdict(last: Catch) -> Run {
   if last.damage == 0 { return bold(" A gentle catch!", :green) }
-  slip = last.slip
+  slip = last.egg.minus(last.catcher)
   advice = if slip.x.abs() >= slip.y.abs() {
-    if slip.x > 0 { "It was going faster than you ran." } else { "You were outrunning it." }
+    cause(if slip.x > 0 { :right } else { :left }, last.egg.x.abs() > last.catcher.x.abs())
   } else {
-    if slip.y < 0 {
-      "It fell hard: dip ↓ just as it lands."
-    } else {
-      "It was climbing: leap ↑ with it."
-    }
+    cause(if slip.y > 0 { :up } else { :down }, last.egg.y.abs() > last.catcher.y.abs())
   }
 
   bold(" Crack! +{last.damage}. {advice}", color_of_catch(last.damage))

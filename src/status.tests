@@ -1,11 +1,13 @@
-import ./flight { Aim, Direction }
+import ./flight { Aim }
 import ./motion { Vector }
 import ./players { aim_at, pass_running, pass_standing, set_aim, throw_and_catch, wait }
 import ./relay { deliver }
 import ./screen { Screen }
 
+// Takes the egg's velocity as a catcher who's running with it sees it.
 fn verdict_on(x: Int, y: Int, damage: Size) -> Text {
-  verdict(Catch { slip: Vector { x, y }, damage }).text
+  catcher = Vector { x: 4000, y: 0 }
+  verdict(Catch { egg: catcher.plus(Vector { x, y }), catcher, damage }).text
 }
 
 test "the verdict names the larger part of the mismatch" {
