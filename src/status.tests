@@ -177,3 +177,21 @@ test "the damage counts in full past 100, and the bar stops there" {
   expect screen.app.relay.egg_position().x / 1000 == 42 and screen.app.relay.shell.damage == 115
   expect screen.top_line().starts_with(" Carried 42 m   Damage 115/100 ██████████   Bird ")
 }
+
+test "the smallest terminal says how to throw and how to get help" {
+  var screen = Screen((40, 12))
+  expect screen.shows("Space throws") and screen.shows("P is for help")
+}
+
+test "the smallest terminal has all of the help" {
+  var screen = Screen((40, 12))
+  screen.press("p")
+  expect screen.shows(each("dip the branch", "leap", "P carries on", "Q quits"))
+}
+
+test "when a run ends, a narrow terminal has the best score and says how to start again" {
+  var screen = Screen(each((40, 12), (60, 20)))
+  while screen.app.relay.egg is :held { pass_standing(edit screen.app.relay) }
+  screen.app.tick()
+  expect screen.shows("R starts again, Q quits.") and screen.shows("Best 42 m")
+}
