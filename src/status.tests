@@ -2,7 +2,7 @@ import ./flight { Aim }
 import ./motion { Vector }
 import ./players { aim_at, pass_running, pass_standing, set_aim, throw_and_catch, wait }
 import ./relay { deliver }
-import ./screen { Screen }
+import ./screen { Passes, Screen }
 
 // Takes the egg's velocity as a catcher who's running with it sees it.
 fn verdict_on(x: Int, y: Int, damage: Size) -> Text {
@@ -194,4 +194,70 @@ test "when a run ends, a narrow terminal has the best score and says how to star
   while screen.app.relay.egg is :held { pass_standing(edit screen.app.relay) }
   screen.app.tick()
   expect screen.shows("R starts again, Q quits.") and screen.shows("Best 42 m")
+}
+
+// No terminal that's larger than these has different words.
+type Columns = Int where 40 <= it <= 90
+type Rows = Int where 12 <= it <= 24
+type Stage = holding | flying | over | paused
+
+test "in any game and on any terminal, no words are cut off, and those that I need are there" (
+  seed: Int,
+  columns: Columns,
+  rows: Rows,
+  passes: Passes,
+  stage: Stage,
+) {
+  var screen = Screen((columns, rows), seed)
+  for pass in passes { screen.play(pass) }
+  if stage is :flying | :over { screen.press(" ") }
+  while stage is :over and screen.app.relay.egg is not :lost(_, _) { screen.app.tick() }
+  if stage is :paused { screen.press("p") }
+
+  relay = screen.app.relay
+  needed: List<Text> = match stage {
+    :holding => match relay.last_catch {
+      some(last) => [if last.damage == 0 { "A gentle catch!" } else { "Crack! +{last.damage}. " }]
+      none => ["Arrows aim", "Space throws", "P is for help"]
+    }
+    :flying => ["Speed gap", "→ run", "↓ dip"]
+    :over => [
+      "You carried the egg {relay.distance / 1000} m.",
+      "Best {screen.app.best / 1000} m",
+      "R starts again, Q quits.",
+    ]
+    :paused => [
+      "← →", "↑ ↓", "Space", "run with it", "stop", "dip", "leap", "P carries on", "Q quits",
+    ]
+  }
+
+  text = screen.render().text()
+  expect not text.contains("…")
+  for words in needed { expect text.contains(words) }
+  if stage is :holding and relay.last_catch is some(last) and last.damage > 0 {
+    expect is_true_of(text, last.egg, last.catcher)
+  }
+}
+
+test "every reason for a crack fits on any terminal" {
+  var screen = Screen((each(40..=80), 12))
+  edit relay = screen.app.relay
+  relay.throw()
+  egg = each((9000, 0), (-9000, 0), (0, 9000), (0, -9000))
+  deliver(edit relay, Vector { x: egg.0, y: egg.1 })
+  line = screen.render().text().lines()[11]
+  expect line.starts_with(" Crack! +47. It ") and line.ends_with(".")
+}
+
+test "a long record of cracks doesn't push the score or the keys out of the summary" {
+  var screen = Screen((40, 12))
+  edit relay = screen.app.relay
+  while relay.egg is :held {
+    aim_at(edit relay, places: 1, lead: 0, forward: 16)
+    relay.throw()
+    deliver(edit relay, Vector { x: 2100, y: 0 })
+  }
+
+  expect screen.shows("You carried the egg") and screen.shows("100 cracks: +1 at 6m")
+  expect screen.shows("R starts again, Q quits.")
 }
