@@ -42,7 +42,10 @@
 - She reaches the egg, held or in the air, once she has caught up with it along the forest and is
   within half a meter of its height. She never gets ahead of it, so she moves back with an egg that
   does, as when a catch pulls it in to the hands.
-- Under 64 columns, the top line drops the damage bar and some words, so that her gap still fits.
+- Under 76 columns, the top line drops the damage bar, and both lines use fewer words. What still
+  doesn't fit is left out whole, starting with the best score. Under 60, the help is shorter too.
+- The summary always has the score, the best score and the keys. Its list of cracks ends in an
+  ellipsis if the screen is too short for it.
 - R starts in a new forest. The best score lasts until the program ends, and nothing is saved.
 - A receiver is in view if the screen's left and right edges leave its whole head. It then has the
   whole pointer above it, with a blank border, in front of everything else in the picture.

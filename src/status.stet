@@ -8,8 +8,11 @@ import ./shell { Crack, breaking_damage, catch_damage }
 
 const bar_width = 10
 
-// The full top line needs this many columns to get as far as the bird.
-const full_line_width = 64
+// The full top and bottom lines need this many columns.
+const full_line_width = 76
+
+// The full help needs this many, with its border.
+const full_help_width = 60
 
 fn meters(length: Int) -> Text { "{length / meter} m" }
 
@@ -25,11 +28,17 @@ table color_of_catch(damage: Size) -> Color {
   else   => :red
 }
 
-pub fn score_line(relay: Relay, best: Int) {
+// Shows as many whole runs as fit, so that no word or figure is cut in two. `runs_for` is told
+// whether the screen is narrow.
+fn line(runs_for: fn(Bool) -> List<Run>) {
   ui.with_size(height: :fixed(1), (columns, _) => {
-    ui.styled_text(score_runs(relay, best, is_narrow: columns < full_line_width), wraps: false)
+    var runs = runs_for(columns < full_line_width)
+    while runs.sum(run => run.text.char_count()) > columns { _ = runs.pop() }
+    ui.styled_text(runs, wraps: false)
   })
 }
+
+pub fn score_line(relay: Relay, best: Int) { line(is_narrow => score_runs(relay, best, is_narrow)) }
 
 // The bird is drawn nearer than she is, so a narrow line makes room for her true gap.
 fn score_runs(relay: Relay, best: Int, is_narrow: Bool) -> List<Run> {
@@ -56,25 +65,31 @@ fn score_runs(relay: Relay, best: Int, is_narrow: Bool) -> List<Run> {
   ]
 }
 
-pub fn advice_line(relay: Relay) {
-  runs: List<Run> = match relay.egg {
-    :held => [
-      if relay.last_catch is some(last) {
-        verdict(last)
-      } else {
-        bold(" Aim just over the gold monkey.")
-      },
-      plain("  Arrows aim, Space throws."),
-      plain(if relay.has_started { "" } else { "  P is for help." }),
-    ]
-    :flying(flight) => [
-      speed_gauge(flight.velocity.distance(relay.troop[relay.player].velocity())),
-      plain("   → run once it's overhead   ↓ dip   ↑ leap   ← stop"),
-    ]
-    :lost(_, _) => [plain(" R starts again, Q quits.")]
-  }
+pub fn advice_line(relay: Relay) { line(is_narrow => advice_runs(relay, is_narrow)) }
 
-  ui.styled_text(runs, wraps: false)
+fn advice_runs(relay: Relay, is_narrow: Bool) -> List<Run> {
+  match relay.egg {
+    :held => if relay.last_catch is some(last) {
+      [verdict(last, is_narrow), plain("  Arrows aim, Space throws.")]
+    } else if is_narrow {
+      [plain(" Arrows aim, Space throws, P is for help")]
+    } else {
+      [
+        bold(" Aim just over the gold monkey."),
+        plain("  Arrows aim, Space throws.  P is for help."),
+      ]
+    }
+    :flying(flight) => {
+      gauge = speed_gauge(flight.velocity.distance(relay.troop[relay.player].velocity()))
+      if is_narrow {
+        [gauge, plain("  → run"), plain("  ↓ dip"), plain("  ↑ leap"), plain("  ← stop")]
+      } else {
+        [gauge, plain("   → run once it's overhead   ↓ dip   ↑ leap   ← stop")]
+      }
+    }
+    // The summary lies over this line, and has the keys.
+    :lost(_, _) => []
+  }
 }
 
 fn speed_gauge(difference: Size) -> Run {
@@ -85,32 +100,33 @@ fn speed_gauge(difference: Size) -> Run {
 }
 
 // Takes the way that the egg moved as its catcher saw it, and whether the egg was the faster of the
-// two along that line.
-table cause(slip: Direction, was_egg_faster: Bool) -> Str {
-  :right | true  => "It was going faster than you ran."
-  :right | false => "You ran back too fast."
-  :left  | true  => "It flew backward: run ← with it."
-  :left  | false => "You were outrunning it."
-  :up    | true  => "It was climbing: leap ↑ with it."
-  :up    | false => "You fell too fast."
-  :down  | true  => "It fell hard: dip ↓ just as it lands."
-  :down  | false => "You rose too fast."
+// two along that line. Returns the words that always fit, and the rest of the sentence.
+table cause(slip: Direction, was_egg_faster: Bool) -> (Str, Str) {
+  :right | true  => ("It was going faster", " than you ran")
+  :right | false => ("You ran back too fast", "")
+  :left  | true  => ("It flew backward: run ←", " with it")
+  :left  | false => ("You were outrunning it", "")
+  :up    | true  => ("It was climbing: leap ↑", " with it")
+  :up    | false => ("You fell too fast", "")
+  :down  | true  => ("It fell hard: dip ↓", " just as it lands")
+  :down  | false => ("You rose too fast", "")
 }
 
 // Names the larger part of the mismatch, so that the player knows what to try next.
-fn verdict(last: Catch) -> Run {
+fn verdict(last: Catch, is_narrow: Bool) -> Run {
   if last.damage == 0 { return bold(" A gentle catch!", :green) }
   slip = last.egg.minus(last.catcher)
-  advice = if slip.x.abs() >= slip.y.abs() {
+  (gist, rest) = if slip.x.abs() >= slip.y.abs() {
     cause(if slip.x > 0 { :right } else { :left }, last.egg.x.abs() > last.catcher.x.abs())
   } else {
     cause(if slip.y > 0 { :up } else { :down }, last.egg.y.abs() > last.catcher.y.abs())
   }
 
+  advice = if is_narrow { "{gist}." } else { "{gist}{rest}." }
   bold(" Crack! +{last.damage}. {advice}", color_of_catch(last.damage))
 }
 
-const help = """
+const full_help = """
   Holding the egg
     ← →  throw slower or faster      ↑ ↓  higher or lower
     Space throws, and you become the gold monkey.
@@ -122,12 +138,27 @@ const help = """
   P carries on, R starts again, Q quits.
   """
 
+// This just fits a terminal of 40 by 12.
+const narrow_help = """
+  Holding the egg
+    ← →  throw slower or faster
+    ↑ ↓  throw higher or lower
+    Space throws, and you become the
+    gold monkey.
+  Catching it: match its speed
+    →  run with it     ↑  leap
+    ←  stop, and then run back
+    ↓  dip the branch under a lob
+  P carries on, R restarts, Q quits.
+  """
+
 pub fn pause_help() {
-  ui.overlay(
-    :center,
-    width: :fixed(60),
-    () => ui.panel("Paused", padding: (1, 0), () => ui.text(help)),
-  )
+  ui.overlay(:center, width: :fixed(full_help_width), () => {
+    ui.with_size(height: :fit, (columns, _) => {
+      help = if columns < full_help_width { narrow_help } else { full_help }
+      ui.panel("Paused", padding: (1, 0), () => ui.text(help))
+    })
+  })
 }
 
 table headline(loss: Loss) -> Str {
@@ -136,13 +167,15 @@ table headline(loss: Loss) -> Str {
   :reclaimed => "Mother has her egg back"
 }
 
-pub fn summary(relay: Relay, loss: Loss) {
+pub fn summary(relay: Relay, loss: Loss, best: Int) {
   ui.overlay(
     :bottom_right,
     width: :fixed(44),
     () => ui.panel(headline(loss), padding: (1, 0), () => {
       ui.label("You carried the egg {meters(relay.distance)}.", style: Style { bold: true })
       ui.text(crack_record(relay.shell.cracks))
+      ui.label("Best {meters(best)}")
+      ui.label("R starts again, Q quits.")
     }),
   )
 }

@@ -7,7 +7,7 @@ import ./screen { Passes, Screen }
 // Takes the egg's velocity as a catcher who's running with it sees it.
 fn verdict_on(x: Int, y: Int, damage: Size) -> Text {
   catcher = Vector { x: 4000, y: 0 }
-  verdict(Catch { egg: catcher.plus(Vector { x, y }), catcher, damage }).text
+  verdict(Catch { egg: catcher.plus(Vector { x, y }), catcher, damage }, is_narrow: false).text
 }
 
 test "the verdict names the larger part of the mismatch" {

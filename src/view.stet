@@ -23,7 +23,7 @@ pub fn show(edit app: App) {
   status.score_line(app.relay, app.best)
   ui.canvas((edit frame) => scene.draw(edit frame, app.relay, app.camera))
   status.advice_line(app.relay)
-  if app.relay.egg is :lost(loss, _) { status.summary(app.relay, loss) }
+  if app.relay.egg is :lost(loss, _) { status.summary(app.relay, loss, app.best) }
   if app.is_paused { status.pause_help() }
 }
 
