@@ -41,6 +41,8 @@ pub type Relay {
   claim if @egg is :lost(:reclaimed, egg) { is_at_beak(@bird, egg) }
   // The egg can't leave the first monkey without starting the chase.
   claim @has_started or (@egg is :held and @player == 0)
+  // The first throw starts it, and nothing else does.
+  claim every method { @has_started == (old @has_started or @egg is :flying(_)) }
   // Only a catcher is ever set running, so nobody runs on with the egg.
   claim every i in 0..@troop.size {
     @troop[i].pace is :still or (i == @player and @egg is not :held)
@@ -72,6 +74,8 @@ spec fn is_at_beak(bird: Bird, egg: Vector) -> Bool {
 pub data Plan { path: List<Flight>, receiver: Size }
 
 pub fn Relay.new(seed: Int) -> Relay {
+  claim not result.has_started
+
   var troop = List<Monkey>(), rng = random.new(seed)
   extend_to(edit troop, lookahead, edit rng)
   Relay { bird: Bird.behind(troop[0].hands()), troop, rng }
@@ -132,7 +136,7 @@ pub fn Relay.plan(self) -> Plan? {
 
 // An arrow aims while the egg is held, and moves the catcher while it flies.
 pub fn Relay.steer(edit self, direction: Direction) {
-  claim @egg == old @egg
+  claim @egg == old @egg and @bird == old @bird
   claim if @egg is not :held { @aim == old @aim }
 
   // No arrow moves a holder, or any monkey but the catcher.
@@ -153,7 +157,7 @@ pub fn Relay.throw(edit self) {
   }
 
   claim if old @egg is not :held { @egg == old @egg }
-  claim @aim == old @aim and @troop == old @troop
+  claim @aim == old @aim and @troop == old @troop and @bird == old @bird
 
   plan = @plan() else return
   @egg = :flying(plan.path[0])
