@@ -381,6 +381,22 @@ type Lead = Int where 0 <= it <= 4000
 type Move = steer(Direction) | throw | wait(Ticks)
 type Ticks = Int where 1 <= it <= 40
 
+test "each tick gives every monkey just one step" (seed: Int, keys: List<Direction>) {
+  var relay = Relay.new(seed)
+  aim_at(edit relay, places: 1, lead: 0, forward: 16)
+  relay.throw()
+  for tick in 0..90 {
+    if keys.get(tick) is some(key) { relay.steer(key) }
+    var stepped = copy relay.troop
+    for edit monkey in stepped { monkey.tick() }
+    relay.tick()
+    for index, monkey in stepped {
+      expect relay.troop[index].hands() == monkey.hands()
+      expect relay.troop[index].velocity() == monkey.velocity()
+    }
+  }
+}
+
 test "no mashing of keys throws a monkey to the ground or out of the forest" (
   seed: Int,
   moves: List<Move>,
