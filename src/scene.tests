@@ -73,6 +73,22 @@ test "the egg is drawn on the path that I was shown, at every tick of a flight" 
   expect tick > 45
 }
 
+test "the path's dots stay still as the egg flies along them" {
+  var screen = Screen()
+  first = Screenshot(screen.render())
+  dots = first.pixels_of(path_dot)
+  left_edge = screen.pixel_x(first, 0)
+  screen.press(" ")
+  _ = screen.fly(each(1..=5))
+
+  // These are past the catcher and its pointer, where nothing covers them before or after.
+  shot = Screenshot(screen.render())
+  scroll = left_edge - screen.pixel_x(shot, 0)
+  last_dots = dots.filter(((x, y)) => x >= 58 and y <= 12)
+  expect last_dots.size >= 2
+  expect last_dots.all(((x, y)) => shot.color_at(x - scroll, y) == path_dot)
+}
+
 test "in any game, the path is drawn where the egg will go, and the egg is drawn on it" (
   seed: Int,
   columns: Columns,
