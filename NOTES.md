@@ -3,6 +3,17 @@
 ## Open questions
 - How near does the bird have to be to reach the egg (rule 8)? The spec doesn't say. For now she has
   to be level with it, and within half a meter of its height, which is where she's seen to touch it.
+- Should a monkey who can't make the catch ever be the receiver? The spec says both "best placed to
+  receive it" and "nearest the egg's predicted path". For now it's the nearest. The path starts at
+  the holder, so that can be the monkey behind, even for a forward throw. If that monkey has run to
+  the tip of its branch, it can be picked for nearly a third of all aims. The alternative is to pick
+  only among monkeys that the path passes over.
+- Is it acceptable that a throw can be one tick later than the last picture (rules 2 and 3)? A key
+  that arrives just as a tick is due is handled after that tick, which happens to 2 or 3 presses in
+  100. It only matters while the holder is moving, when the path, and sometimes the receiver,
+  changes from tick to tick. The alternative is to hold a monkey still as soon as it has the egg.
+- Should the screen follow a high lob? For now the egg leaves the top of the picture, and only its
+  path down shows until it comes back.
 
 ## Rules that must always hold
 1. The egg never has two holders, and it changes hands only by a throw and a catch.
