@@ -1,25 +1,15 @@
 # Notes
 
 ## Open questions
-- How near does the bird have to be to reach the egg (rule 8)? The spec doesn't say. For now she has
-  to be level with it, and within half a meter of its height, which is where she's seen to touch it.
-- Should a monkey who can't make the catch ever be the receiver? The spec says both "best placed to
-  receive it" and "nearest the egg's predicted path". For now it's the nearest. The path starts at
-  the holder, so that can be the monkey behind, even for a forward throw. If that monkey has run to
-  the tip of its branch, it can be picked for nearly a third of all aims. The alternative is to pick
-  only among monkeys that the path passes over.
-- Is it acceptable that a throw can be one tick later than the last picture (rules 2 and 3)? A key
-  that arrives just as a tick is due is handled after that tick, which happens to 2 or 3 presses in
-  100. It only matters while the holder is moving, when the path, and sometimes the receiver,
-  changes from tick to tick. The alternative is to hold a monkey still as soon as it has the egg.
-- Should the screen follow a high lob? For now the egg leaves the top of the picture, and only its
-  path down shows until it comes back.
+None.
 
 ## Rules that must always hold
 1. The egg never has two holders, and it changes hands only by a throw and a catch.
 2. When I throw, I at once become the monkey that was highlighted, and that's the one nearest the
-   egg's predicted path.
-3. The egg flies along the path that I was shown.
+   egg's predicted path. A throw goes by the game as it stands when the key is handled, which may be
+   one tick after the last picture, and that tick can change who's nearest.
+3. The egg flies along the path that I was shown, with the same limit: a holder who's moving isn't
+   held still, so its path can be one tick newer than the last picture's.
 4. The egg's damage is a whole number that never falls, and only a catch adds to it.
 5. Matching the egg's speed better never costs me more, and a catch is free just when it's within
    2 m/s. The difference in speed counts direction: it's how fast the egg moves as the catcher sees
@@ -27,11 +17,15 @@
 6. Every clumsy catch leaves one crack, and the cracks add up to the damage.
 7. My score is how far the egg has been carried. It never falls, and a throw scores only once it's
    caught.
-8. A run ends at 100 damage, on a drop, or when the bird reaches the egg.
+8. A run ends at 100 damage, on a drop, or when the bird reaches the egg: she's level with it, and
+   within half a meter of its height.
 9. Before every throw, the screen marks the monkey that I'll become, with color or without, on any
    terminal from 40 by 12 up. It never marks any other monkey.
 
 ## Other rules
+- The receiver is the monkey nearest the path, even one who's behind the holder or can't make the
+  catch. Its mark is the warning to aim again.
+- The screen doesn't follow a high lob up, so that the catcher stays in sight.
 - The thrower is never the receiver. Of two monkeys equally near the path, the one further from the
   bird is picked.
 - Only the monkey that the player controls can catch, and it does so by itself once the egg is in
