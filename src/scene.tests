@@ -1,7 +1,7 @@
 // Reads the picture back, and compares it with what happens in the game.
 import ./flight { Aim, Direction }
 import ./players { pass_standing, set_aim }
-import ./screen { Columns, Passes, Screen }
+import ./screen { Columns, Passes, Screen, up }
 import ./screenshot { Screenshot, feather, path_dot, wood }
 
 // A terminal this tall has the ground at the bottom of its picture.
@@ -121,6 +121,25 @@ fn Screen.fly(edit self, ticks: Size) -> Size {
   }
 
   ticks
+}
+
+const high_lob = up.repeat(14)
+
+fn Screen.fly_to_the_top(edit self) {
+  while @app.relay.egg is :flying(flight) and flight.next().position.y > flight.position.y {
+    @app.tick()
+  }
+}
+
+test "at the top of a high lob, the picture's top row says how high the egg is" {
+  var screen = Screen(each((80, 24), (40, 12)), seed: 7)
+  screen.press(high_lob)
+  expect not screen.shows("▲")
+  screen.press(" ")
+  screen.fly_to_the_top()
+  relay = screen.app.relay
+  expect relay.egg_position().y == 12_259 and relay.troop[relay.player].hands().y == 5869
+  expect screen.render().text().lines()[1].contains("▲ 6 m")
 }
 
 test "a short terminal shows a band of what a tall one does" {
