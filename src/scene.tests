@@ -1,8 +1,8 @@
 // Reads the picture back, and compares it with what happens in the game.
 import ./flight { Aim, Direction }
 import ./players { pass_standing, set_aim }
-import ./screen { Columns, Passes, Screen, up }
-import ./screenshot { Screenshot, feather, path_dot, wood }
+import ./screen { Columns, Passes, Rows, Screen, up }
+import ./screenshot { Screenshot, feather, path_dot, shell_shadow, wood }
 
 // A terminal this tall has the ground at the bottom of its picture.
 type TallRows = Int where 24 <= it <= 72
@@ -140,6 +140,103 @@ test "at the top of a high lob, the picture's top row says how high the egg is" 
   relay = screen.app.relay
   expect relay.egg_position().y == 12_259 and relay.troop[relay.player].hands().y == 5869
   expect screen.render().text().lines()[1].contains("▲ 6 m")
+}
+
+// Expects the egg's mark, whole and true, just if a flying egg is above the picture. Returns
+// whether it is.
+fn Screen.expect_true_egg_mark(edit self) -> Bool {
+  shot = Screenshot(@render())
+  relay = @app.relay
+  egg = relay.egg_position()
+  x = @pixel_x(shot, egg.x)
+
+  // The egg's shadowed underside is the last of it to go, and the camera's spot is always in sight.
+  is_above = egg.y > @app.camera.y and not shot.has_in_column(x, shell_shadow)
+  if not (is_above and relay.egg is :flying(_)) {
+    expect not @shows("▲")
+    return false
+  }
+
+  expect shot.egg_marks().size == 1
+  mark = shot.egg_marks()[0]
+  meters = max((egg.y - relay.troop[relay.player].hands().y).floor_div(1000), 0)
+  expect mark.words == "▲ {meters} m" and mark.row == 0
+  expect x - 1 <= mark.column / shot.zoom <= x + 2
+  true
+}
+
+// Throws, and checks the egg's mark in every picture until the flight is over. Returns how many had
+// it.
+fn Screen.count_egg_marks(edit self) -> Size {
+  expect not @expect_true_egg_mark()
+  @press(" ")
+  var count = 0
+  while @app.relay.egg is :flying(_) {
+    if @expect_true_egg_mark() { count += 1 }
+    @app.tick()
+  }
+
+  expect not @expect_true_egg_mark()
+  count
+}
+
+test "every picture of a high lob has some of the egg or its whole mark, and never both" {
+  var screen = Screen(each((80, 24), (40, 12)), seed: 7)
+  screen.press(high_lob)
+  expect screen.count_egg_marks() > 0
+  expect screen.app.relay.shell.damage == 38 and screen.shows("Carried 14 m")
+}
+
+test "a zoomed picture has the mark too, but not while a sliver of the egg shows" {
+  // The last two have a top row of pixels that's cut short.
+  var screen = Screen(each((161, 47), (241, 69), (241, 70)), seed: 7)
+  screen.press("{high_lob} ")
+  _ = screen.fly(40)
+  marks = List.filled_by(20, _ => {
+    screen.app.tick()
+    screen.expect_true_egg_mark()
+  })
+
+  expect not marks[0] and marks.has(true)
+}
+
+test "an egg that stays in the picture is never marked" {
+  (size, keys, is_dropped) = each(((80, 40), high_lob, false), ((80, 24), "", true))
+  var screen = Screen(size, seed: 7)
+  screen.press(keys)
+  expect screen.count_egg_marks() == 0
+  expect screen.shows("Splat") == is_dropped
+}
+
+test "in any game and on any terminal, the egg is marked just when it flies above the picture" (
+  seed: Int,
+  columns: Columns,
+  rows: Rows,
+  passes: Passes,
+  aim: Aim,
+  keys: [Direction; 4],
+  ticks: Ticks,
+) {
+  var screen = Screen((columns, rows), seed)
+  for pass in passes { screen.play(pass) }
+
+  // Few throws leave a tall picture, so each game also tries the highest lob on a short terminal.
+  var short = Screen((columns, 12 + rows % 13), seed)
+  short.app = screen.app
+  short.sample_egg_marks(Aim { ..aim, upward: 28 }, keys, ticks)
+  screen.sample_egg_marks(aim, keys, ticks)
+}
+
+// Checks the mark before a throw, and a while after each of the catcher's keys.
+fn Screen.sample_egg_marks(edit self, aim: Aim, keys: [Direction], ticks: Ticks) {
+  set_aim(edit @app.relay, aim)
+  _ = @expect_true_egg_mark()
+  @press(" ")
+  for key in keys {
+    @app.relay.steer(key)
+    for _ in 0..10 + ticks / 3 { @app.tick() }
+    _ = @expect_true_egg_mark()
+  }
 }
 
 test "a short terminal shows a band of what a tall one does" {

@@ -11,6 +11,7 @@ pub const cap: Color = :rgb(104, 44, 20)
 pub const wood: Color = :rgb(134, 94, 44)
 pub const feather: Color = :rgb(236, 42, 38)
 pub const path_dot: Color = :rgb(150, 215, 205)
+pub const shell_shadow: Color = :rgb(185, 220, 235)
 const edge_mark: Color = :rgb(255, 208, 40)
 
 // Half of a cell. A terminal with no color shows only whether the cell's glyph fills it.
@@ -80,6 +81,11 @@ pub fn Screenshot.pixels_of(self, color: Color) -> List<(Int, Int)> {
   @pixels_where((x, y) => @color_at(x, y) == color)
 }
 
+// Returns whether a color shows at any height, even in a pixel that the top edge cuts short.
+pub fn Screenshot.has_in_column(self, x: Int, color: Color) -> Bool {
+  @dots.any(row => row.get(x * @zoom)?.color == color)
+}
+
 // Returns the bottom left corner of each place where all of a small drawing shows, in its colors.
 fn Screenshot.find(self, draw: fn(edit Picture)) -> List<(Int, Int)> {
   var picture = Picture.new(16, 16, (_, _) => :usual), canvas = Frame.new((16, 8))
@@ -127,7 +133,7 @@ pub fn Screenshot.has_close_up(self, cracks: [Crack]) -> Bool {
 pub fn Screenshot.edge_marks(self) -> List<(Text, Int)> {
   var marks = List<(Text, Int)>()
   for row, line in @lines {
-    words = line.replace("▄", "").replace("▀", "").replace("█", "").trim()
+    words = words_in(line)
     if words.is_empty() { continue }
     expect line.starts_with("◀") or line.ends_with("▶")
     marks.push((words, row * 2 / @zoom))
@@ -135,6 +141,21 @@ pub fn Screenshot.edge_marks(self) -> List<(Text, Int)> {
 
   marks
 }
+
+// Its place is the cell of its ▲, from the picture's top left.
+pub data EggMark { words: Text, column: Int, row: Int }
+
+pub fn Screenshot.egg_marks(self) -> List<EggMark> {
+  var marks = List<EggMark>()
+  for row, line in @lines.reversed() {
+    (before, some(after)) = line.cut_text("▲") else continue
+    marks.push(EggMark { words: words_in("▲{after}"), column: before.char_count(), row })
+  }
+
+  marks
+}
+
+fn words_in(line: Str) -> Text { line.replace("▄", "").replace("▀", "").replace("█", "").trim() }
 
 // Returns whether it shows just what a taller picture does, from this height up.
 pub fn Screenshot.is_band_of(self, whole: Screenshot, bottom: Int) -> Bool {
