@@ -21,6 +21,8 @@ None.
    within half a meter of its height.
 9. Before every throw, the screen marks the monkey that I'll become, with color or without, on any
    terminal from 40 by 12 up. It never marks any other monkey.
+10. Whenever a flying egg is above the picture, I'm shown where it is, with color or without, on any
+    terminal from 40 by 12 up. That mark shows at no other time.
 
 ## Other rules
 - The receiver is the monkey nearest the path, even one who's behind the holder or can't make the
@@ -59,6 +61,10 @@ None.
 - For a receiver who's out of view, nothing points downward. A mark at that edge points sideways,
   and gives its distance from the holder along the forest, in whole meters, rounded down.
 - That mark is on the picture's bottom row, or on its top row if another monkey is near that corner.
-- The pause's help may cover the pointer or the mark. Nothing can be thrown until it's closed.
+- A flying egg is above the picture once none of it shows. Its mark is on the picture's top row,
+  whole and in front of everything else, with the ▲ in one of the egg's columns. It isn't gold.
+- The egg's mark gives its height above the catcher's hands, in whole meters, rounded down, and
+  never below 0.
+- The pause's help may cover the pointer or either mark. Nothing can be thrown until it's closed.
 - The close-up of the egg is left out on a terminal under 60 by 20. It steps to the left of a
   receiver who's in view and near its corner.

@@ -25,6 +25,16 @@ const edge_mark_style = Style {
   bold: true,
 }
 
+// It isn't gold, so that it can't be taken for a receiver's mark.
+const egg_mark_style = Style {
+  color: :rgb(255, 255, 255),
+  background: :rgb(30, 70, 190),
+  bold: true,
+}
+
+// A flying egg is drawn from this many pixels below its place.
+const egg_underside = 2
+
 // A bough's trunk is this many pixels behind the part that's stood on.
 const trunk_offset = 7
 
@@ -117,6 +127,12 @@ pub fn draw(edit frame: Frame, relay: Relay, camera: Vector) {
   picture.paint(edit frame, zoom)
   if receiver is some(monkey) and hidden_by is some(edge) {
     draw_edge_mark(edit frame, window, relay, monkey, edge)
+  }
+
+  // The picture's height counts a top row that a zoom cuts short, where the egg would still show.
+  if relay.egg is :flying(flight)
+      and window.y(flight.position.y) - egg_underside >= picture.height {
+    draw_egg_mark(edit frame, relay, column: window.x(flight.position.x) * zoom)
   }
 }
 
@@ -218,6 +234,12 @@ fn draw_edge_mark(edit frame: Frame, window: Window, relay: Relay, receiver: Mon
   frame.put(column, if is_taken { 0 } else { frame.rows - 1 }, words, edge_mark_style)
 }
 
+// The ▲ goes in this column, and a blank at each end keeps the mark apart from the picture.
+fn draw_egg_mark(edit frame: Frame, relay: Relay, column: Int) {
+  meters = max(relay.egg_position().y - relay.troop[relay.player].hands().y, 0) / meter
+  frame.put(column - 1, 0, " ▲ {meters} m ", egg_mark_style)
+}
+
 fn legs_of(monkey: Monkey) -> [Str] {
   if monkey.footing is :airborne(_, _) { return sprites.legs_apart }
   if monkey.is_pressing() { return sprites.legs_crouching }
@@ -243,6 +265,6 @@ fn draw_egg(edit picture: Picture, window: Window, relay: Relay) {
     :lost(:dropped, _) => picture.stamp(x - 3, window.y(0), sprites.broken_egg)
     :lost(:cracked, _) => picture.stamp(x, y - 2, sprites.broken_egg)
     :held => picture.stamp(x + 1, y - 1, sprites.egg)
-    :flying(_) | :lost(:reclaimed, _) => picture.stamp(x - 1, y - 2, sprites.egg)
+    :flying(_) | :lost(:reclaimed, _) => picture.stamp(x - 1, y - egg_underside, sprites.egg)
   }
 }

@@ -1,6 +1,6 @@
 // Reads the picture back, and compares it with what happens in the game.
 import ./flight { Aim, Direction }
-import ./players { pass_standing, set_aim }
+import ./players { pass_standing, set_aim, taunt_the_bird }
 import ./screen { Columns, Passes, Rows, Screen, up }
 import ./screenshot { Screenshot, feather, path_dot, shell_shadow, wood }
 
@@ -162,6 +162,7 @@ fn Screen.expect_true_egg_mark(edit self) -> Bool {
   meters = max((egg.y - relay.troop[relay.player].hands().y).floor_div(1000), 0)
   expect mark.words == "▲ {meters} m" and mark.row == 0
   expect x - 1 <= mark.column / shot.zoom <= x + 2
+  expect shot.has_in_column(x, screenshot.egg_mark)
   true
 }
 
@@ -206,6 +207,31 @@ test "an egg that stays in the picture is never marked" {
   screen.press(keys)
   expect screen.count_egg_marks() == 0
   expect screen.shows("Splat") == is_dropped
+}
+
+test "the mark says 0 m to a catcher who has leapt higher than the egg" {
+  var screen = Screen((40, 12), seed: 4)
+  set_aim(edit screen.app.relay, Aim { forward: 8, upward: 22 })
+  screen.press(" ")
+  screen.app.relay.steer(:down)
+  _ = screen.fly(24)
+  screen.app.relay.steer(:up)
+  _ = screen.fly(24)
+  relay = screen.app.relay
+  expect relay.egg_position().y < relay.troop[relay.player].hands().y
+  expect screen.shows("▲ 0 m")
+}
+
+test "the mark goes when the bird takes the egg above the picture" {
+  var screen = Screen((100, 12))
+  taunt_the_bird(edit screen.app.relay)
+  set_aim(edit screen.app.relay, Aim { forward: 4, upward: 28 })
+  screen.press(" ")
+  _ = screen.fly(200)
+  expect screen.expect_true_egg_mark()
+  screen.app.tick()
+  expect screen.shows("Mother has her egg back") and not screen.shows("▲")
+  expect Screenshot(screen.render()).pixels_of(shell_shadow) == []
 }
 
 test "in any game and on any terminal, the egg is marked just when it flies above the picture" (

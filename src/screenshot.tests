@@ -13,6 +13,7 @@ pub const feather: Color = :rgb(236, 42, 38)
 pub const path_dot: Color = :rgb(150, 215, 205)
 pub const shell_shadow: Color = :rgb(185, 220, 235)
 const edge_mark: Color = :rgb(255, 208, 40)
+pub const egg_mark: Color = :rgb(30, 70, 190)
 
 // Half of a cell. A terminal with no color shows only whether the cell's glyph fills it.
 data Dot { color: Color = :usual, is_filled: Bool = false }
@@ -63,7 +64,7 @@ pub fn Screenshot.color_at(self, x: Int, y: Int) -> Color { @at(x, y).color }
 pub fn Screenshot.is_blank(self, x: Int, y: Int) -> Bool {
   if not (0 <= x < @width and 0 <= y < @height) { return false }
   cell = [y * @zoom, (y * @zoom) ^ 1].map(half => @dots[half][x * @zoom])
-  cell.all(dot => not dot.is_filled and dot.color != edge_mark)
+  cell.all(dot => not dot.is_filled and dot.color != edge_mark and dot.color != egg_mark)
 }
 
 fn Screenshot.pixels_where(self, is_wanted: fn(Int, Int) -> Bool) -> List<(Int, Int)> {
@@ -155,7 +156,9 @@ pub fn Screenshot.egg_marks(self) -> List<EggMark> {
   marks
 }
 
-fn words_in(line: Str) -> Text { line.replace("▄", "").replace("▀", "").replace("█", "").trim() }
+fn words_in(line: Str) -> Text {
+  line.replace("▄", "").replace("▀", "").replace("█", "").trim()
+}
 
 // Returns whether it shows just what a taller picture does, from this height up.
 pub fn Screenshot.is_band_of(self, whole: Screenshot, bottom: Int) -> Bool {
