@@ -2,6 +2,7 @@
 import sockets { FakeSignals }
 import system { FakeEnv, FakeLog, FakeStdin, FakeStdout }
 import unix { FakeTerminal }
+import extra/tui { Frame, Pane }
 import ./flight { Aim }
 import ./players { set_aim }
 
@@ -54,4 +55,42 @@ test "the seed on the command line picks the forest" {
   output = Stdout.out.utf8_lossy()
   marks = output.split_text(" m ▶").list()
   expect marks[marks.size - 2].ends_with(" {relay.troop[relay.player].x / 1000}")
+}
+
+// Plays seed 7 for three seconds after these keys, and returns what the terminal then shows.
+fn screen_after(keys: Str, has_color: Bool) -> Frame {
+  Env.arguments = ["7"]
+  Env.vars = Map.of_pairs([("TERM", "xterm-256color"), ("COLORTERM", "truecolor")])
+  if not has_color { Env.vars["NO_COLOR"] = "1" }
+  Stdout.out = []
+  Stdin.after(1s, keys)
+  Stdin.after(4s, "q")
+  expect main() == 0
+
+  // The game is gone once the program has left the alternate screen.
+  var pane = Pane.new(80, 24, 0)
+  output = Stdout.out
+  _ = pane.push(output.cut_bytes("\x1b[?1049l").0)
+  pane.frame(0)
+}
+
+// Returns the cells that the close-up takes up, in its corner.
+fn close_up_in(frame: Frame) -> List<Text> {
+  lines = frame.text().lines()
+  lines[2..9].map(line => line.pad_end(80).char_list()[67..78].map(glyph => "{glyph}").join(""))
+}
+
+test "with NO_COLOR, the close-up of a sound egg is solid" {
+  run_as_written()
+  solid: List<Text> = [
+    "   ▄███▄   ",
+    " ▄███████▄ ",
+    "▄█████████▄",
+    "███████████",
+    "███████████",
+    "▀█████████▀",
+    "  ▀█████▀  ",
+  ]
+
+  expect close_up_in(screen_after("\x1b[B", has_color: false)) == solid
 }
