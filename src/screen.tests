@@ -24,6 +24,9 @@ pub fn Screen.render(edit self) -> Frame {
   @session.render((edit provider) => with ui.View = edit provider { show(edit @app) })
 }
 
+// A terminal with no color shows only this frame's text.
+pub fn Screen.render_without_color(edit self) -> Frame { @render() }
+
 pub fn Screen.press(edit self, keys: Str) {
   @session.send_keys(keys)
   _ = @render()

@@ -11,7 +11,9 @@ pub const cap: Color = :rgb(104, 44, 20)
 pub const wood: Color = :rgb(134, 94, 44)
 pub const feather: Color = :rgb(236, 42, 38)
 pub const path_dot: Color = :rgb(150, 215, 205)
+pub const shell_white: Color = :rgb(255, 255, 250)
 pub const shell_shadow: Color = :rgb(185, 220, 235)
+pub const crack_black: Color = :rgb(20, 16, 16)
 const edge_mark: Color = :rgb(255, 208, 40)
 pub const egg_mark: Color = :rgb(30, 70, 190)
 
@@ -67,7 +69,14 @@ pub fn Screenshot.is_blank(self, x: Int, y: Int) -> Bool {
   cell.all(dot => not dot.is_filled and dot.color != edge_mark and dot.color != egg_mark)
 }
 
-fn Screenshot.pixels_where(self, is_wanted: fn(Int, Int) -> Bool) -> List<(Int, Int)> {
+// Returns whether a terminal with no color shows all of a pixel as filled, or else all as a gap.
+pub fn Screenshot.is_wholly(self, x: Int, y: Int, is_filled: Bool) -> Bool {
+  @dots[y * @zoom..(y + 1) * @zoom].all(row => {
+    List.filled_by(@zoom, at => row.get(x * @zoom + at) else Dot {}).all(dot => dot.is_filled == is_filled)
+  })
+}
+
+pub fn Screenshot.pixels_where(self, is_wanted: fn(Int, Int) -> Bool) -> List<(Int, Int)> {
   var pixels = List<(Int, Int)>()
   for y in 0..@height {
     for x in 0..@width {
