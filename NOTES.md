@@ -23,6 +23,8 @@ None.
    terminal from 40 by 12 up. It never marks any other monkey.
 10. Whenever a flying egg is above the picture, I'm shown where it is, with color or without, on any
     terminal from 40 by 12 up. That mark shows at no other time.
+11. The close-up shows every crack, and nothing that looks like a crack and isn't one, with color or
+    without.
 
 ## Other rules
 - The receiver is the monkey nearest the path, even one who's behind the holder or can't make the
@@ -68,3 +70,6 @@ None.
 - The pause's help may cover the pointer or either mark. Nothing can be thrown until it's closed.
 - The close-up of the egg is left out on a terminal under 60 by 20. It steps to the left of a
   receiver who's in view and near its corner.
+- Without color, the close-up is solid and has no shading, with gaps just where the colored one has
+  cracks. It has a blank border, so that nothing behind it runs into its shape.
+- The pause's help, and a summary with a long list of cracks, may cover part of the close-up.

@@ -28,6 +28,17 @@ pub fn draw(edit picture: Picture, left: Int, bottom: Int, cracks: [Crack]) {
   for (x, y) in cracked_pixels(cracks) { picture.stamp(left + x, bottom + y, ["k"]) }
 }
 
+// With no color, a cell that has two colors shows a gap, and a dark pixel is as solid as a light
+// one. So this has no shading, and its cracks are holes. A blank border stops what's behind it from
+// sharing a cell with the shell, or running into its shape.
+pub fn draw_without_color(edit picture: Picture, left: Int, bottom: Int, cracks: [Crack]) {
+  for (x, y) in intact_pixels([]) {
+    picture.erase(left + x - 1, bottom + y - 1, width: 3, height: 3)
+  }
+
+  for (x, y) in intact_pixels(cracked_pixels(cracks)) { picture.stamp(left + x, bottom + y, ["w"]) }
+}
+
 fn is_on_shell(x: Int, y: Int) -> Bool {
   0 <= x < width and 0 <= y < height and whole[height - 1 - y][x] != '.'
 }

@@ -38,7 +38,7 @@ fn expect_cracks(colored: Screenshot, plain: Screenshot, cracks: [Crack]) -> Siz
 }
 
 fn Screen.expect_true_close_up(edit self) {
-  (colored, plain) = (Screenshot(@render()), Screenshot(@render_without_color()))
+  (colored, plain) = (Screenshot(@render()), Screenshot(@render(has_color: false)))
   cracks = @app.relay.shell.cracks
   expect expect_cracks(colored, plain, cracks) >= cracks.size
 }

@@ -78,7 +78,7 @@ fn Window.scroll_to(edit self, monkey: Monkey) {
   @bottom += if area.bottom < 0 { area.bottom } else { max(area.top + 1 - @height, 0) }
 }
 
-pub fn draw(edit frame: Frame, relay: Relay, camera: Vector) {
+pub fn draw(edit frame: Frame, relay: Relay, camera: Vector, has_color: Bool) {
   zoom = max(min(frame.columns / usual_width, frame.rows * 2 / usual_height), 1)
   (width, height) = (frame.columns.ceil_div(zoom), (frame.rows * 2).ceil_div(zoom))
   var window = Window {
@@ -119,7 +119,8 @@ pub fn draw(edit frame: Frame, relay: Relay, camera: Vector) {
 
   // On a small screen, the close-up would hide the game.
   if width >= 60 and height >= 36 {
-    draw_close_up(edit picture, relay, keep_clear: pointed_at.map(monkey => window.area_of(monkey)))
+    keep_clear = pointed_at.map(monkey => window.area_of(monkey))
+    draw_close_up(edit picture, relay, keep_clear, has_color)
   }
 
   // The marks come last, so that nothing can cover them.
@@ -201,7 +202,7 @@ fn draw_monkey(edit picture: Picture, window: Window, relay: Relay, index: Size,
 }
 
 // It goes in the top right corner, or else just to the left of the area that has to stay clear.
-fn draw_close_up(edit picture: Picture, relay: Relay, keep_clear: Area?) {
+fn draw_close_up(edit picture: Picture, relay: Relay, keep_clear: Area?, has_color: Bool) {
   (right, top) = (picture.width - 3, picture.height - 3)
   corner = Area { left: right + 1 - portrait.width, right, bottom: top + 1 - portrait.height, top }
   left = if keep_clear is some(area) and area.is_near(corner) {
@@ -210,7 +211,11 @@ fn draw_close_up(edit picture: Picture, relay: Relay, keep_clear: Area?) {
     corner.left
   }
 
-  portrait.draw(edit picture, left, corner.bottom, relay.shell.cracks)
+  if has_color {
+    portrait.draw(edit picture, left, corner.bottom, relay.shell.cracks)
+  } else {
+    portrait.draw_without_color(edit picture, left, corner.bottom, relay.shell.cracks)
+  }
 }
 
 // With no color, whatever touched the pointer would run into its shape, so it has a blank border.

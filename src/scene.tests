@@ -146,6 +146,7 @@ test "at the top of a high lob, the picture's top row says how high the egg is" 
 // whether it is.
 fn Screen.expect_true_egg_mark(edit self) -> Bool {
   shot = Screenshot(@render())
+  expect Screenshot(@render(has_color: false)).egg_marks() == shot.egg_marks()
   relay = @app.relay
   egg = relay.egg_position()
   x = @pixel_x(shot, egg.x)

@@ -20,12 +20,10 @@ pub fn Screen.new(size: (Int, Int) = (80, 24), seed: Int = 1) -> Screen {
   screen
 }
 
-pub fn Screen.render(edit self) -> Frame {
-  @session.render((edit provider) => with ui.View = edit provider { show(edit @app) })
+// A frame always has colors, but a terminal with no color shows only its text.
+pub fn Screen.render(edit self, has_color: Bool = true) -> Frame {
+  @session.render((edit provider) => with ui.View = edit provider { show(edit @app, has_color) })
 }
-
-// A terminal with no color shows only this frame's text.
-pub fn Screen.render_without_color(edit self) -> Frame { @render() }
 
 pub fn Screen.press(edit self, keys: Str) {
   @session.send_keys(keys)

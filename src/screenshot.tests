@@ -72,7 +72,9 @@ pub fn Screenshot.is_blank(self, x: Int, y: Int) -> Bool {
 // Returns whether a terminal with no color shows all of a pixel as filled, or else all as a gap.
 pub fn Screenshot.is_wholly(self, x: Int, y: Int, is_filled: Bool) -> Bool {
   @dots[y * @zoom..(y + 1) * @zoom].all(row => {
-    List.filled_by(@zoom, at => row.get(x * @zoom + at) else Dot {}).all(dot => dot.is_filled == is_filled)
+    List
+      .filled_by(@zoom, at => row.get(x * @zoom + at) else Dot {})
+      .all(dot => dot.is_filled == is_filled)
   })
 }
 

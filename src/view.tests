@@ -136,6 +136,7 @@ fn Screen.expect_pointer(edit self, monkey: Size) {
   expect shot.pointers().map(((x, _)) => x) == [head] and shot.edge_marks().is_empty()
   tip = shot.pointers()[0].1
   expect shot.is_plain_pointer((head, tip))
+  expect Screenshot(@render(has_color: false)).is_plain_pointer((head, tip))
   expect shot.color_at(head, tip - 2) == cap or shot.color_at(head, tip - 3) == cap
   highlight = shot.pixels_of(gold)
   expect highlight.all(((x, y)) => head - 5 <= x <= head + 4 and y < tip)
@@ -147,6 +148,7 @@ fn Screen.expect_edge_mark(edit self, words: Str) {
   shot = Screenshot(@render())
   expect shot.pointers() == []
   expect shot.edge_marks().map(((text, _)) => text) == [words]
+  expect Screenshot(@render(has_color: false)).edge_marks() == shot.edge_marks()
 }
 
 // Returns the monkey that the player becomes.
@@ -221,7 +223,7 @@ test "with no color, the pointer's shape shows beside the close-up" {
   screen.press(up.repeat(5))
 
   // A frame's text is all that a terminal with no color shows.
-  lines = screen.render().text().lines()
+  lines = screen.render(has_color: false).text().lines()
   expect lines[7].ends_with(" ▀███▀") and lines[8].ends_with("   ▀")
 }
 
