@@ -5,6 +5,7 @@ import unix { FakeTerminal }
 import extra/tui { Frame, Pane }
 import ./flight { Aim }
 import ./players { set_aim }
+import ./screenshot { Screenshot, crack_black, shell_shadow, shell_white }
 
 with Env = FakeEnv.new(),
   Log = FakeLog.new(),
@@ -57,14 +58,14 @@ test "the seed on the command line picks the forest" {
   expect marks[marks.size - 2].ends_with(" {relay.troop[relay.player].x / 1000}")
 }
 
-// Plays seed 7 for three seconds after these keys, and returns what the terminal then shows.
-fn screen_after(keys: Str, has_color: Bool) -> Frame {
+// Plays seed 7 for a time after these keys, and returns what the terminal then shows.
+fn screen_after(keys: Str, has_color: Bool, time: Duration = 3s) -> Frame {
   Env.arguments = ["7"]
   Env.vars = Map.of_pairs([("TERM", "xterm-256color"), ("COLORTERM", "truecolor")])
   if not has_color { Env.vars["NO_COLOR"] = "1" }
   Stdout.out = []
   Stdin.after(1s, keys)
-  Stdin.after(4s, "q")
+  Stdin.after(1s + time, "q")
   expect main() == 0
 
   // The game is gone once the program has left the alternate screen.
@@ -93,4 +94,23 @@ test "with NO_COLOR, the close-up of a sound egg is solid" {
   ]
 
   expect close_up_in(screen_after("\x1b[B", has_color: false)) == solid
+}
+
+test "with NO_COLOR, the close-up's gaps are just the cracks of the same game in color" {
+  run_as_written()
+  keys = "\x1b[B\x1b[B "
+  frame = screen_after(keys, has_color: false)
+  expect frame.text().contains("Damage 21/100")
+  (colored, plain) = (Screenshot(screen_after(keys, has_color: true)), Screenshot(frame))
+  for color in [shell_white, shell_shadow, crack_black] {
+    pixels = colored.pixels_of(color).filter(((x, y)) => x >= 67 and y >= 28)
+    expect pixels.size > 0
+    expect pixels.all(((x, y)) => plain.is_wholly(x, y, is_filled: color != crack_black))
+  }
+}
+
+test "with NO_COLOR, a high lob has its mark" {
+  run_as_written()
+  frame = screen_after("\x1b[A".repeat(14) + " ", has_color: false, time: 2s)
+  expect frame.text().lines()[1].contains(" ▲ 6 m")
 }

@@ -1,8 +1,10 @@
 // Reads the close-up back from the screen, in color and without.
+import extra/tui { Frame }
 import ./flight { Aim }
 import ./players { pass_standing, set_aim }
 import ./screen { Passes, Screen }
 import ./screenshot { Screenshot, crack_black, shell_shadow, shell_white }
+import ./shell { Shell }
 
 // These are the sizes of terminal that show the close-up.
 type Columns = Int where 60 <= it <= 250
@@ -11,9 +13,9 @@ type Rows = Int where 20 <= it <= 72
 // Expects that the colored close-up has just these cracks, and that the plain one has gaps just
 // there. Returns how many gaps it has.
 fn expect_cracks(colored: Screenshot, plain: Screenshot, cracks: [Crack]) -> Size {
-  shell = intact_pixels([])
+  egg = intact_pixels([])
   corners = colored.pixels_where((left, bottom) => {
-    shell.all(
+    egg.all(
       ((x, y)) => [shell_white, shell_shadow, crack_black].has(
         colored.color_at(left + x, bottom + y)
       )
@@ -22,9 +24,9 @@ fn expect_cracks(colored: Screenshot, plain: Screenshot, cracks: [Crack]) -> Siz
 
   expect corners.size == 1
   (left, bottom) = corners[0]
-  dark = shell.filter(((x, y)) => colored.color_at(left + x, bottom + y) == crack_black)
+  dark = egg.filter(((x, y)) => colored.color_at(left + x, bottom + y) == crack_black)
   expect dark.sorted() == cracked_pixels(cracks).sorted()
-  for (x, y) in shell {
+  for (x, y) in egg {
     expect plain.is_wholly(left + x, bottom + y, is_filled: not dark.has((x, y)))
 
     // Whatever touched the shell would pass for more of it, and its gaps for cracks.
@@ -72,5 +74,29 @@ test "the path, boughs and monkeys pass behind the close-up without changing it"
   while screen.app.relay.egg is :flying(_) {
     screen.expect_true_close_up()
     screen.app.tick()
+  }
+}
+
+// Returns how many half cells of the close-up are filled, on a terminal with no color.
+fn count_filled(shell: Shell) -> Int {
+  var picture = Picture.new(width, height, (_, _) => :usual), frame = Frame.new((width, height / 2))
+  draw_without_color(edit picture, 0, 0, shell.cracks)
+  picture.paint(edit frame, 1)
+  text = frame.text()
+  2 * text.count("█") + text.count("▀") + text.count("▄")
+}
+
+test "without color, each catch that costs 1 point adds a gap, and a free one adds none" (
+  start: u16,
+  stride: u16,
+) {
+  var shell = Shell.new(), filled = count_filled(shell)
+  while not shell.is_broken() {
+    distance = Int(start) + shell.damage * stride
+    shell.absorb_catch(2000, distance)
+    expect count_filled(shell) == filled
+    shell.absorb_catch(2001, distance)
+    filled -= 1
+    expect count_filled(shell) == filled
   }
 }
