@@ -1,7 +1,8 @@
 # Notes
 
 ## Open questions
-None.
+- The bird can take the egg from the catcher's hands on the very tick of the catch. Is that a safe
+  catch? The coach says yes, since the catch comes first and scores, though the run then ends.
 
 ## Rules that must always hold
 1. The egg never has two holders, and it changes hands only by a throw and a catch.
@@ -25,6 +26,10 @@ None.
     terminal from 40 by 12 up. That mark shows at no other time.
 11. The close-up shows every crack, and nothing that looks like a crack and isn't one, with color or
     without.
+12. If I press each cued key once while it reads NOW, and no other arrow, I catch the egg, and it
+    costs no more than the coach's price at the throw.
+13. The coach only advises. The same arrows and throws at the same ticks give the same run, with it
+    on or off.
 
 ## Other rules
 - The receiver is the monkey nearest the path, even one who's behind the holder or can't make the
@@ -73,3 +78,18 @@ None.
 - Without color, the close-up is solid and has no shading, with gaps just where the colored one has
   cracks. It has a blank border, so that nothing behind it runs into its shape.
 - The pause's help, and a summary with a long list of cracks, may cover part of the close-up.
+- A way is to stand still, or to press →, ↓ or both, each once in its own window of five ticks. No
+  window opens before tick 10 of the flight. They may overlap, or come in either order.
+- A way is safe if, at any ticks of its windows, each key comes while the egg flies and the egg is
+  caught, and it's still caught with either key or both up to five ticks outside. Its price is the
+  most that the catch costs with the keys inside, even if that breaks the egg.
+- The coach picks the cheapest safe way. A tie goes to standing still, then → alone, then ↓ alone,
+  then both, and after that to the latest → window, and then the latest ↓ window.
+- The way is fixed at the throw, so it may be one tick newer than the last forecast. It's fixed, and
+  the keys are judged, even while the coach is hidden.
+- Beside a forecast, the keys are the first words left out, and then the reason for a crack. The
+  last catch's cost always shows, and so does `P is for help` before the first throw.
+- A cue has a dot for every four ticks until its window opens, rounded up, and six at most. Only the
+  first press of its own key changes it, and a press during a pause doesn't count.
+- Each key's cue has the same column in every flight, so ↓ alone leaves the place for → blank.
+- From 40 by 12 up, the pause's help leaves the bottom line clear.
