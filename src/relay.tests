@@ -213,6 +213,14 @@ pub fn deliver(edit relay: Relay, velocity: Vector) {
   relay.tick()
 }
 
+// Puts the bird this far behind the egg, at the 5.2 m/s that five minutes of chasing give her.
+pub fn send_fast_bird(edit relay: Relay, gap: Int) {
+  perch = relay.egg_position().minus(Vector { x: gap, y: 0 })
+  relay.bird = Bird.behind(perch)
+  for _ in 0..30 * 60 * 5 { relay.bird.chase(perch) }
+  relay.has_started = true
+}
+
 test "a catch costs by how fast the egg moves as a running catcher sees it" {
   (slip, damage) = each(
     (Vector { x: 0, y: 0 }, 0),

@@ -1,0 +1,46 @@
+// Plays out a throw before it's made, to see how the catch would go.
+import ./flight { Flight }
+import ./monkey { Monkey }
+import ./relay { Relay }
+import ./shell { catch_damage }
+
+// How many ticks of flight come before → and ↓ are pressed, if they ever are.
+pub data Presses { run: Int? = none, dip: Int? = none }
+
+// How many ticks the egg flew before it was caught, and what the catch cost.
+pub data Outcome { ticks: Int, damage: Size }
+
+// All that a catch depends on, apart from the keys. The path ends at the ground or at the bird.
+pub type Rehearsal { pub readonly path: List<Flight>, catcher: Monkey }
+
+// Returns the rehearsal of a throw made now, or none if the egg isn't held.
+pub fn Rehearsal.of(relay: Relay) -> Rehearsal? {
+  plan = try relay.plan()
+  catcher = relay.troop[plan.receiver]
+
+  // The bird follows only the egg, so she reaches it at the same tick whatever the catcher does.
+  var bird = copy relay.bird
+  for tick in 1..plan.path.size {
+    egg = plan.path[tick].position
+    bird.chase(egg)
+    if bird.has_reached(egg) { return Rehearsal { path: plan.path[..=tick], catcher } }
+  }
+
+  Rehearsal { path: plan.path, catcher }
+}
+
+// Returns none if the ground or the bird gets the egg first. Its steps are in Relay.tick's order.
+pub fn Rehearsal.play(self, presses: Presses) -> Outcome? {
+  var catcher = copy @catcher
+  for tick, egg in @path[1..] {
+    if presses.run == tick { catcher.steer(:right) }
+    if presses.dip == tick { catcher.steer(:down) }
+    catcher.tick()
+    if catcher.can_reach(egg.position) {
+      damage = catch_damage(egg.velocity.distance(catcher.velocity()))
+      return Outcome { ticks: tick + 1, damage }
+    }
+  }
+
+  none
+}

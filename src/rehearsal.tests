@@ -1,0 +1,77 @@
+import ./flight { Aim }
+import ./players { set_aim, throw_and_catch }
+import ./relay { send_fast_bird }
+import ./screen { Passes, Screen }
+
+// Makes the throw in a copy of the real game.
+pub fn play_for_real(before: Relay, presses: Presses) -> Outcome? {
+  var relay = copy before, ticks = 0
+  relay.throw()
+  while relay.egg is :flying(_) {
+    if presses.run == ticks { relay.steer(:right) }
+    if presses.dip == ticks { relay.steer(:down) }
+    relay.tick()
+    ticks += 1
+  }
+
+  if relay.egg is :lost(:dropped | :reclaimed, _) and relay.last_catch == before.last_catch {
+    return none
+  }
+
+  Outcome { ticks, damage: relay.shell.damage - before.shell.damage }
+}
+
+type BirdGap = Int where 100 <= it <= 3000
+
+// A game in which the egg is held. Its boughs may be bouncing, or the bird may have been let close.
+pub data Game { seed: Int, passes: Passes, bird_gap: BirdGap?, aim: Aim }
+
+pub fn Game.screen(self, size: (Int, Int) = (80, 24)) -> Screen {
+  var screen = Screen(size, @seed)
+  for pass in @passes { screen.play(pass) }
+  edit relay = screen.app.relay
+  if @bird_gap is some(gap) and relay.has_started {
+    while relay.bird.gap_to(relay.egg_position()) > gap { relay.tick() }
+  }
+
+  set_aim(edit relay, @aim)
+  screen
+}
+
+type Tick = Int where 0 <= it <= 130
+
+test "a rehearsal ends as the real throw does" (game: Game, run: Tick?, dip: Tick?) {
+  relay = game.screen().app.relay
+  rehearsal = Rehearsal.of(relay) else panic("the egg is held")
+  expect rehearsal.play(Presses { run, dip }) == play_for_real(relay, Presses { run, dip })
+}
+
+test "seed 7's first aim is dropped by standing still, and free with the right keys" {
+  rehearsal = Rehearsal.of(Relay.new(7)) else panic("the egg is held")
+  expect rehearsal.play(Presses {}) is none
+  expect rehearsal.play(Presses { run: 38, dip: 57 })?.damage == 0
+  expect rehearsal.play(Presses { run: 36, dip: 55 })?.damage == 2
+}
+
+test "there's nothing to rehearse once the egg is thrown" {
+  var relay = Relay.new(7)
+  relay.throw()
+  expect Rehearsal.of(relay) is none
+}
+
+test "a rehearsal knows to the tick whether the bird or the catcher is first" {
+  var relay = Relay.new(7), endings = Set<(Bool, Bool)>()
+  set_aim(edit relay, Aim { upward: 12 })
+  for gap in 1000..3000 by 20 {
+    send_fast_bird(edit relay, gap)
+    outcome = play_for_real(relay, Presses {})
+    expect Rehearsal.of(relay) is some(rehearsal) and rehearsal.play(Presses {}) == outcome
+
+    var after = copy relay
+    throw_and_catch(edit after, :stand)
+    endings.add((outcome is not none, after.egg is :held))
+  }
+
+  // She takes it from the air, or from the hands on the tick of the catch, or she's too late.
+  expect endings.keys() == [(false, false), (true, false), (true, true)]
+}
