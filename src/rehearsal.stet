@@ -36,11 +36,52 @@ pub fn Rehearsal.play(self, presses: Presses) -> Outcome? {
     if presses.run == tick { catcher.steer(:right) }
     if presses.dip == tick { catcher.steer(:down) }
     catcher.tick()
-    if catcher.can_reach(egg.position) {
-      damage = catch_damage(egg.velocity.distance(catcher.velocity()))
-      return Outcome { ticks: tick + 1, damage }
-    }
+    if damage_if_caught(catcher, egg) is some(damage) { return Outcome { ticks: tick + 1, damage } }
   }
 
   none
+}
+
+fn damage_if_caught(catcher: Monkey, egg: Flight) -> Size? {
+  if not catcher.can_reach(egg.position) { return none }
+  catch_damage(egg.velocity.distance(catcher.velocity()))
+}
+
+pub data Sample { presses: Presses, damage: Size }
+
+data Branch { presses: Presses, catcher: Monkey }
+
+// Tries each key at every multiple of `step` from tick `first` on, or not at all, and returns the
+// presses that catch the egg. It branches at each press, so the ticks before it are played once.
+pub fn Rehearsal.survey(self, first: Int, step: Int) -> List<Sample> {
+  var branches: List<Branch> = [Branch { presses: Presses {}, catcher: @catcher }]
+  var samples = List<Sample>()
+  for tick, egg in @path[1..] {
+    if tick >= first and tick % step == 0 { branch_out(edit branches, tick) }
+    for at in reverse 0..branches.size {
+      branches[at].catcher.tick()
+      damage = damage_if_caught(branches[at].catcher, egg) else continue
+      samples.push(Sample { presses: branches.swap_remove(at).presses, damage })
+    }
+  }
+
+  samples
+}
+
+// Adds the branches in which →, ↓ or both are pressed at this tick.
+fn branch_out(edit branches: List<Branch>, tick: Int) {
+  var runners = branches.filter(branch => branch.presses.run is none)
+  for edit runner in runners {
+    runner.presses.run = tick
+    runner.catcher.steer(:right)
+  }
+
+  branches.append(runners)
+  var dippers = branches.filter(branch => branch.presses.dip is none)
+  for edit dipper in dippers {
+    dipper.presses.dip = tick
+    dipper.catcher.steer(:down)
+  }
+
+  branches.append(dippers)
 }

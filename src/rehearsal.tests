@@ -75,3 +75,18 @@ test "a rehearsal knows to the tick whether the bird or the catcher is first" {
   // She takes it from the air, or from the hands on the tick of the catch, or she's too late.
   expect endings.keys() == [(false, false), (true, false), (true, true)]
 }
+
+test "a survey has just the catches that playing each of its presses gives" (game: Game) {
+  rehearsal = Rehearsal.of(game.screen().app.relay) else panic("the egg is held")
+  var ticks: List<Int?> = [none], played = Set<Sample>()
+  for tick in 10..rehearsal.path.size by 5 { ticks.push(tick) }
+  for run in ticks {
+    for dip in ticks {
+      caught = rehearsal.play(Presses { run, dip }) else continue
+      if [run, dip].any(press => press is some(tick) and tick >= caught.ticks) { continue }
+      played.add(Sample { presses: Presses { run, dip }, damage: caught.damage })
+    }
+  }
+
+  expect Set.of(rehearsal.survey(10, step: 5)) == played
+}

@@ -1,0 +1,114 @@
+import ./flight { Aim }
+import ./players { set_aim }
+import ./rehearsal { Game }
+import ./relay { Relay, send_fast_bird }
+
+fn first_throw(aim: Aim) -> Rehearsal {
+  var relay = Relay.new(7)
+  set_aim(edit relay, aim)
+  Rehearsal.of(relay) else panic("the egg is held")
+}
+
+fn from(opens: Int) -> Window { Window { opens } }
+
+test "the best ways for some of seed 7's first throws" {
+  expect best_way(first_throw(Aim {})) == Way { run: from(36), dip: from(55), price: 2 }
+  expect best_way(first_throw(Aim { upward: 8 })) == Way { price: 18 }
+  expect best_way(first_throw(Aim { upward: 18 }))?.price == 6
+  expect best_way(first_throw(Aim { upward: 19 })) is none
+  expect best_way(first_throw(Aim { upward: 28 }))
+    == Way { run: from(105), dip: from(105), price: 14 }
+}
+
+test "a cheaper way loses to a safe one" {
+  rehearsal = first_throw(Aim { forward: 18, upward: 9 })
+  expect best_way(rehearsal) == Way { run: from(32), price: 6 }
+  expect rehearsal.play(Presses { run: each(31..=35) }) is some(caught) and caught.damage <= 4
+  expect rehearsal.play(Presses { run: 26 }) is none
+}
+
+// The slow model follows the rules' own words. It plays every pair of ticks and tries every way.
+// Its outcomes are by the tick of → and then of ↓. No way has a key at 0, so that stands for none.
+type Model { outcomes: List<List<Outcome?>> }
+
+fn Model.new(rehearsal: Rehearsal) -> Model {
+  ticks = List.filled_by(rehearsal.path.size + 10, at => if at == 0 { none } else { some(at) })
+  Model { outcomes: ticks.map(run => ticks.map(dip => rehearsal.play(Presses { run, dip }))) }
+}
+
+fn span(window: Window?, outside: Int) -> (Int, Int) {
+  if window is some(open) { (open.opens - outside, open.opens + 4 + outside) } else { (0, 0) }
+}
+
+fn Model.price_if_safe(self, run: Window?, dip: Window?) -> Size? {
+  var price: Size = 0
+  for outside in [0, 5] {
+    (runs, dips) = (span(run, outside), span(dip, outside))
+    for run_at in runs.0..=runs.1 {
+      for dip_at in dips.0..=dips.1 {
+        caught = try @outcomes[run_at][dip_at]
+        if outside > 0 { continue }
+        if max(run_at, dip_at) >= caught.ticks { return none }
+        price = max(price, caught.damage)
+      }
+    }
+  }
+
+  price
+}
+
+fn slow_best_way(rehearsal: Rehearsal) -> Way? {
+  var windows = List<Window>()
+  for opens in reverse 10..rehearsal.path.size { windows.push(Window { opens }) }
+
+  var in_order: List<(Window?, Window?)> = [(none, none)]
+  for run in windows { in_order.push((run, none)) }
+  for dip in windows { in_order.push((none, dip)) }
+  for run in windows {
+    for dip in windows { in_order.push((run, dip)) }
+  }
+
+  model = Model(rehearsal)
+  var best: Way? = none
+  for (run, dip) in in_order {
+    price = model.price_if_safe(run, dip) else continue
+    if best is some(earlier) and earlier.price <= price { continue }
+    best = Way { run, dip, price }
+  }
+
+  best
+}
+
+test "the search picks the same way as trying them all" (game: Game) {
+  set_time_limit(120s)
+  rehearsal = Rehearsal.of(game.screen().app.relay) else panic("the egg is held")
+  expect best_way(rehearsal) == slow_best_way(rehearsal)
+}
+
+// Generated games might miss a kind of way, so this sweep checks that it has met all four.
+test "the search agrees with trying them all, whichever keys are best" {
+  set_time_limit(120s)
+  var kinds = Set<(Bool, Bool)>()
+  for forward in 12..=28 by 2 {
+    for upward in 0..=16 by 2 {
+      rehearsal = first_throw(Aim { forward, upward })
+      best = best_way(rehearsal)
+      expect best == slow_best_way(rehearsal)
+      if best is some(way) { kinds.add((way.run is none, way.dip is none)) }
+    }
+  }
+
+  expect kinds.size == 4
+}
+
+test "a bird who's close behind leaves only dearer ways, and then none" {
+  var relay = Relay.new(7), prices = List<Size?>()
+  for gap in 1000..=4000 by 100 {
+    send_fast_bird(edit relay, gap)
+    rehearsal = Rehearsal.of(relay) else panic("the egg is held")
+    expect best_way(rehearsal) == slow_best_way(rehearsal)
+    prices.push_unique(best_way(rehearsal)?.price)
+  }
+
+  expect prices.size > 2 and prices[0] is none and prices[prices.size - 1] == 2
+}
