@@ -1,4 +1,6 @@
-// What lies around a run: the camera, the pace of time, the best score, and starting again.
+// What lies around a run: the camera, the pace of time, the best score, the coach, and starting
+// again.
+import ./coach { Coach }
 import ./motion { Vector, ticks_per_second }
 import ./relay { Relay }
 
@@ -14,6 +16,7 @@ pub type App {
   // The furthest that any run has got since the program started.
   pub readonly best: Int = 0,
   pub is_paused: Bool = false,
+  pub coach: Coach = Coach.new(),
   seed: Int,
 }
   // The best score outlasts a restart.
@@ -46,8 +49,8 @@ pub fn App.tick(edit self) {
 
 // Starts a run in a new forest. The seed only names a forest, so it may wrap.
 pub fn App.restart(edit self) {
-  claim @best == old @best
+  claim @best == old @best and @coach.is_on == old @coach.is_on
   claim @relay.is_holding(0) and @relay.distance == 0 and @relay.shell.damage == 0
 
-  self = App { ..App.new(@seed +% 1), best: @best }
+  self = App { ..App.new(@seed +% 1), best: @best, coach: @coach }
 }

@@ -39,6 +39,11 @@ pub fn Screen.wait(edit self, time: Duration) {
 
 pub fn Screen.shows(edit self, text: Str) -> Bool { @render().text().contains(text) }
 
+pub fn Screen.bottom_line(edit self, has_color: Bool = true) -> Text {
+  frame = @render(has_color)
+  frame.text().lines()[frame.rows - 1]
+}
+
 // Returns the pixel, from the left of the picture, that shows this place along the forest.
 pub fn Screen.pixel_x(self, shot: Screenshot, x: Int) -> Int {
   left_edge = @app.camera.x.floor_div(250) - min(@columns.ceil_div(shot.zoom) / 3, 40)

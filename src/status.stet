@@ -1,6 +1,7 @@
 // The words around the picture: the score, advice on catching, and how a run ended.
 import extra/term_ui as ui
 import extra/tui { Color, Run, Style }
+import ./coach { Advice }
 import ./flight { Direction }
 import ./motion { meter }
 import ./relay { Catch, Loss, Relay }
@@ -28,17 +29,21 @@ table color_of_catch(damage: Size) -> Color {
   else   => :red
 }
 
+fn width_of(runs: [Run]) -> Int { runs.sum(run => run.text.char_count()) }
+
 // Shows as many whole runs as fit, so that no word or figure is cut in two. `runs_for` is told
-// whether the screen is narrow.
-fn line(runs_for: fn(Bool) -> List<Run>) {
+// how many columns there are.
+fn line(runs_for: fn(Size) -> List<Run>) {
   ui.with_size(height: :fixed(1), (columns, _) => {
-    var runs = runs_for(columns < full_line_width)
-    while runs.sum(run => run.text.char_count()) > columns { _ = runs.pop() }
+    var runs = runs_for(columns)
+    while width_of(runs) > columns { _ = runs.pop() }
     ui.styled_text(runs, wraps: false)
   })
 }
 
-pub fn score_line(relay: Relay, best: Int) { line(is_narrow => score_runs(relay, best, is_narrow)) }
+pub fn score_line(relay: Relay, best: Int) {
+  line(columns => score_runs(relay, best, is_narrow: columns < full_line_width))
+}
 
 // The bird is drawn nearer than she is, so a narrow line makes room for her true gap.
 fn score_runs(relay: Relay, best: Int, is_narrow: Bool) -> List<Run> {
@@ -65,9 +70,45 @@ fn score_runs(relay: Relay, best: Int, is_narrow: Bool) -> List<Run> {
   ]
 }
 
-pub fn advice_line(relay: Relay) { line(is_narrow => advice_runs(relay, is_narrow)) }
+pub fn advice_line(relay: Relay, advice: Advice) {
+  line(columns => match advice {
+    :silent => uncoached_runs(relay, is_narrow: columns < full_line_width)
+    :forecast(price) => forecast_runs(relay, price, columns)
+  })
+}
 
-fn advice_runs(relay: Relay, is_narrow: Bool) -> List<Run> {
+fn forecast(price: Size?, damage: Size) -> Run {
+  match price {
+    none => bold(" No safe catch.", :red)
+    some(0) => bold(" Free catch.", :green)
+    some(most) if damage + most >= breaking_damage => bold(" May break: up to {most}.", :red)
+    some(most) => bold(" Costs up to {most}.", color_of_catch(most))
+  }
+}
+
+fn forecast_runs(relay: Relay, price: Size?, columns: Size) -> List<Run> {
+  first = forecast(price, relay.shell.damage)
+  endings: List<List<Run>> = if relay.last_catch is some(last) {
+    reasoned = verdict(last, is_narrow: columns < full_line_width)
+    [[reasoned, plain("  Arrows aim, Space throws.")], [reasoned], [short_verdict(last)]]
+  } else {
+    [
+      [plain(" Arrows aim, Space throws.  P is for help.")],
+      [plain(" Space throws.  P is for help.")],
+      [plain(" P is for help.")],
+    ]
+  }
+
+  // This takes the longest ending that fits, and from 40 columns up the shortest always does.
+  for ending in endings {
+    runs = [first, plain(" ")] + ending
+    if width_of(runs) <= columns { return runs }
+  }
+
+  [first]
+}
+
+fn uncoached_runs(relay: Relay, is_narrow: Bool) -> List<Run> {
   match relay.egg {
     :held => if relay.last_catch is some(last) {
       [verdict(last, is_narrow), plain("  Arrows aim, Space throws.")]
@@ -112,9 +153,15 @@ table cause(slip: Direction, was_egg_faster: Bool) -> (Str, Str) {
   :down  | false => ("You rose too fast", "")
 }
 
+fn short_verdict(last: Catch) -> Run {
+  words = if last.damage == 0 { " A gentle catch!" } else { " Crack! +{last.damage}." }
+  bold(words, color_of_catch(last.damage))
+}
+
 // Names the larger part of the mismatch, so that the player knows what to try next.
 fn verdict(last: Catch, is_narrow: Bool) -> Run {
-  if last.damage == 0 { return bold(" A gentle catch!", :green) }
+  short = short_verdict(last)
+  if last.damage == 0 { return short }
   slip = last.egg.minus(last.catcher)
   (gist, rest) = if slip.x.abs() >= slip.y.abs() {
     cause(if slip.x > 0 { :right } else { :left }, last.egg.x.abs() > last.catcher.x.abs())
@@ -123,7 +170,7 @@ fn verdict(last: Catch, is_narrow: Bool) -> Run {
   }
 
   advice = if is_narrow { "{gist}." } else { "{gist}{rest}." }
-  bold(" Crack! +{last.damage}. {advice}", color_of_catch(last.damage))
+  Run { ..short, text: "{short.text} {advice}" }
 }
 
 const full_help = """

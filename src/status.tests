@@ -26,8 +26,6 @@ test "the record lists every crack" {
 
 fn Screen.top_line(edit self) -> Text { @render().text().lines()[0] }
 
-fn Screen.bottom_line(edit self) -> Text { @render().text().lines()[23] }
-
 fn Screen.color_of(edit self, words: Str) -> Color? {
   runs = @render().runs().flat_map(row => row)
   runs.first_where(run => run.text.contains(words))?.style.color
@@ -178,8 +176,9 @@ test "the damage counts in full past 100, and the bar stops there" {
   expect screen.top_line().starts_with(" Carried 42 m   Damage 115/100 ██████████   Bird ")
 }
 
-test "the smallest terminal says how to throw and how to get help" {
+test "without the coach, the smallest terminal says how to throw and how to get help" {
   var screen = Screen((40, 12))
+  screen.press("c")
   expect screen.shows("Space throws") and screen.shows("P is for help")
 }
 
@@ -197,7 +196,7 @@ test "when a run ends, a narrow terminal has the best score and says how to star
 }
 
 // No terminal that's larger than these has different words.
-type Columns = Int where 40 <= it <= 90
+type Columns = Int where 40 <= it <= 100
 type Rows = Int where 12 <= it <= 24
 type Stage = holding | flying | over | paused
 
@@ -207,17 +206,21 @@ test "in any game and on any terminal, no words are cut off, and those that I ne
   rows: Rows,
   passes: Passes,
   stage: Stage,
+  has_coach: Bool,
 ) {
   var screen = Screen((columns, rows), seed)
+  if not has_coach { screen.press("c") }
   for pass in passes { screen.play(pass) }
   if stage is :flying | :over { screen.press(" ") }
   while stage is :over and screen.app.relay.egg is not :lost(_, _) { screen.app.tick() }
   if stage is :paused { screen.press("p") }
 
   relay = screen.app.relay
+  is_crowded = has_coach and columns < 66
   needed: List<Text> = match stage {
     :holding => match relay.last_catch {
-      some(last) => [if last.damage == 0 { "A gentle catch!" } else { "Crack! +{last.damage}. " }]
+      some(last) => [if last.damage == 0 { "A gentle catch!" } else { "Crack! +{last.damage}." }]
+      none if is_crowded => ["P is for help"]
       none => ["Arrows aim", "Space throws", "P is for help"]
     }
     :flying => ["Speed gap", "→ run", "↓ dip"]
@@ -234,13 +237,14 @@ test "in any game and on any terminal, no words are cut off, and those that I ne
   text = screen.render().text()
   expect not text.contains("…")
   for words in needed { expect text.contains(words) }
-  if stage is :holding and relay.last_catch is some(last) and last.damage > 0 {
+  if stage is :holding and relay.last_catch is some(last) and last.damage > 0 and not is_crowded {
     expect is_true_of(text, last.egg, last.catcher)
   }
 }
 
-test "every reason for a crack fits on any terminal" {
+test "without the coach, every reason for a crack fits on any terminal" {
   var screen = Screen((each(40..=80), 12))
+  screen.press("c")
   edit relay = screen.app.relay
   relay.throw()
   egg = each((9000, 0), (-9000, 0), (0, 9000), (0, -9000))
@@ -260,4 +264,41 @@ test "a long record of cracks doesn't push the score or the keys out of the summ
 
   expect screen.shows("You carried the egg") and screen.shows("100 cracks: +1 at 6m")
   expect screen.shows("R starts again, Q quits.")
+}
+
+test "with 96 damage, a price of 4 may break the egg" {
+  expect forecast(0, damage: 96).text == " Free catch."
+  expect forecast(3, damage: 96).text == " Costs up to 3."
+  expect forecast(4, damage: 96).text == " May break: up to 4."
+  expect forecast(none, damage: 96).text == " No safe catch."
+}
+
+test "the forecast counts all of the egg's damage" {
+  var screen = Screen()
+  for _ in 0..5 { pass_standing(edit screen.app.relay) }
+  aim_at(edit screen.app.relay, places: 1, lead: 0, forward: 16)
+  expect screen.bottom_line().starts_with(" May break: up to ")
+}
+
+test "every forecast fits on any terminal, with the words that always show after it" {
+  var relay = Relay.new(1)
+  (speed, needed) = each((0, "P is for help"), (1000, "A gentle catch!"), (16_000, "Crack! +94."))
+  if speed > 0 {
+    relay.throw()
+    deliver(edit relay, Vector { x: 0, y: -speed })
+  }
+
+  price: Size? = each(none, some(0), some(5), some(99), some(120))
+  for columns in 40..=110 {
+    words = forecast_runs(relay, price, columns).map(run => run.text).join("")
+    expect words.starts_with("{forecast(price, relay.shell.damage).text}  ")
+    expect words.contains(needed) and words.char_count() <= columns
+
+    // The other words follow where there's room.
+    if columns >= 76 and relay.shell.damage > 0 {
+      expect words.contains("It fell hard: dip ↓ just as it lands.")
+    }
+
+    if columns >= 100 { expect words.contains("Arrows aim, Space throws.") }
+  }
 }

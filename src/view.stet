@@ -13,16 +13,18 @@ table arrow_for(direction: Direction) -> Key {
   :down  => :down
 }
 
-// This runs again after every key or timer, so the state changes only inside a handler.
+// This runs again after every key or timer, so the state changes only inside a handler. The
+// coach's saved search is the exception, and it never changes what's shown.
 pub fn show(edit app: App, has_color: Bool) {
   if not app.is_paused { play(edit app) }
   if is_letter_pressed('p', 'P') { app.is_paused = not app.is_paused }
+  if is_letter_pressed('c', 'C') { app.coach.is_on = not app.coach.is_on }
   if is_letter_pressed('r', 'R') { app.restart() }
   if is_letter_pressed('q', 'Q') { ui.quit() }
 
   status.score_line(app.relay, app.best)
   ui.canvas((edit frame) => scene.draw(edit frame, app.relay, app.camera, has_color))
-  status.advice_line(app.relay)
+  status.advice_line(app.relay, app.coach.advice(app.relay))
   if app.relay.egg is :lost(loss, _) { status.summary(app.relay, loss, app.best) }
   if app.is_paused { status.pause_help() }
 }
