@@ -1,6 +1,7 @@
 // What lies around a run: the camera, the pace of time, the best score, the coach, and starting
 // again.
 import ./coach { Coach }
+import ./flight { Direction }
 import ./motion { Vector, ticks_per_second }
 import ./relay { Relay }
 
@@ -38,9 +39,20 @@ pub fn App.time_per_tick(self) -> Duration {
   if is_near { tick_time * 2 } else { tick_time }
 }
 
+pub fn App.steer(edit self, direction: Direction) {
+  @coach.note_arrow(direction)
+  @relay.steer(direction)
+}
+
+pub fn App.throw(edit self) {
+  if @relay.egg is :held { @coach.note_throw(@relay) }
+  @relay.throw()
+}
+
 pub fn App.tick(edit self) {
   claim @best == max(old @best, @relay.distance)
 
+  @coach.note_tick()
   @relay.tick()
   @best = max(@best, @relay.distance)
   target = subject(@relay)

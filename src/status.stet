@@ -1,7 +1,7 @@
 // The words around the picture: the score, advice on catching, and how a run ended.
 import extra/term_ui as ui
 import extra/tui { Color, Run, Style }
-import ./coach { Advice }
+import ./coach { Advice, Cue }
 import ./flight { Direction }
 import ./motion { meter }
 import ./relay { Catch, Loss, Relay }
@@ -14,6 +14,14 @@ const full_line_width = 76
 
 // The full help needs this many, with its border.
 const full_help_width = 60
+
+// A cue's countdown.
+const ticks_per_dot = 4
+const most_dots = 6
+
+// The speed gap takes this many columns at 10 m/s or more, and a cue this many with all its dots.
+const gauge_width = 19
+const cue_width = 10
 
 fn meters(length: Int) -> Text { "{length / meter} m" }
 
@@ -74,7 +82,31 @@ pub fn advice_line(relay: Relay, advice: Advice) {
   line(columns => match advice {
     :silent => uncoached_runs(relay, is_narrow: columns < full_line_width)
     :forecast(price) => forecast_runs(relay, price, columns)
+    :cues(run, dip) => cue_runs(relay, run, dip)
   })
+}
+
+// Each part is padded to its greatest width, so that the cues keep their columns.
+fn cue_runs(relay: Relay, run: Cue?, dip: Cue?) -> List<Run> {
+  gauge = padded(speed_gauge(relay), gauge_width)
+  if run is none and dip is none { return [gauge, bold("  Stand still")] }
+  [gauge, padded(cue_words("→", run), cue_width), padded(cue_words("↓", dip), cue_width)]
+}
+
+fn padded(run: Run, width: Size) -> Run { Run { ..run, text: run.text.pad_end(width) } }
+
+fn cue_words(arrow: Str, cue: Cue?) -> Run {
+  match cue {
+    none => plain("")
+    some(:wait(ticks)) => {
+      dots = min(ticks.ceil_div(ticks_per_dot), most_dots)
+      plain("  {arrow} {"•".repeat(dots)}")
+    }
+    some(:now) => bold("  {arrow} NOW", :yellow)
+    some(:early) => bold("  {arrow} early", :red)
+    some(:good) => bold("  {arrow} good", :green)
+    some(:late) => bold("  {arrow} late", :red)
+  }
 }
 
 fn forecast(price: Size?, damage: Size) -> Run {
@@ -120,8 +152,8 @@ fn uncoached_runs(relay: Relay, is_narrow: Bool) -> List<Run> {
         plain("  Arrows aim, Space throws.  P is for help."),
       ]
     }
-    :flying(flight) => {
-      gauge = speed_gauge(flight.velocity.distance(relay.troop[relay.player].velocity()))
+    :flying(_) => {
+      gauge = speed_gauge(relay)
       if is_narrow {
         [gauge, plain("  → run"), plain("  ↓ dip"), plain("  ↑ leap"), plain("  ← stop")]
       } else {
@@ -133,7 +165,9 @@ fn uncoached_runs(relay: Relay, is_narrow: Bool) -> List<Run> {
   }
 }
 
-fn speed_gauge(difference: Size) -> Run {
+fn speed_gauge(relay: Relay) -> Run {
+  :flying(flight) = relay.egg else panic("only a flying egg has a speed gap")
+  difference = flight.velocity.distance(relay.troop[relay.player].velocity())
   bold(
     " Speed gap {(F64(difference) / F64(meter)).to_fixed(1)} m/s",
     color_of_catch(catch_damage(difference)),

@@ -216,6 +216,7 @@ test "in any game and on any terminal, no words are cut off, and those that I ne
   if stage is :paused { screen.press("p") }
 
   relay = screen.app.relay
+  has_cues = has_coach and screen.app.coach.advice(relay) is :cues(_, _)
   is_crowded = has_coach and columns < 66
   needed: List<Text> = match stage {
     :holding => match relay.last_catch {
@@ -223,6 +224,7 @@ test "in any game and on any terminal, no words are cut off, and those that I ne
       none if is_crowded => ["P is for help"]
       none => ["Arrows aim", "Space throws", "P is for help"]
     }
+    :flying if has_cues => ["Speed gap"]
     :flying => ["Speed gap", "→ run", "↓ dip"]
     :over => [
       "You carried the egg {relay.distance / 1000} m.",

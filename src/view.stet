@@ -32,10 +32,10 @@ pub fn show(edit app: App, has_color: Bool) {
 fn play(edit app: App) {
   if ui.every("tick", app.time_per_tick()) { app.tick() }
   for direction in Direction.all {
-    if ui.is_pressed(arrow_for(direction)) { app.relay.steer(direction) }
+    if ui.is_pressed(arrow_for(direction)) { app.steer(direction) }
   }
 
-  if ui.is_pressed(:char(' ')) { app.relay.throw() }
+  if ui.is_pressed(:char(' ')) { app.throw() }
 }
 
 fn is_letter_pressed(small: Char, capital: Char) -> Bool {
