@@ -1,8 +1,8 @@
 import ./flight { Aim }
 import ./players { set_aim }
-import ./rehearsal { Game }
+import ./rehearsal { Game, play_for_real }
 import ./relay { send_fast_bird }
-import ./screen { Screen, down, left, right, up }
+import ./screen { Columns, Screen, down, left, right, up }
 
 // Seed 7, at 80 by 24 in color and at 40 by 12 without.
 type Player { screen: Screen, has_color: Bool, tick: Int = 0 }
@@ -65,13 +65,15 @@ test "the forecast follows the bird, though nothing else has moved" {
   expect player.line().starts_with(" No safe catch. ")
 }
 
+fn key_for(direction: Direction) -> Str { [left, right, up, down][Int(direction)] }
+
 type Nudges = List<Direction?> where it.size <= 12
 
 test "the forecast is never out of date, as boughs bounce and I aim" (game: Game, nudges: Nudges) {
   var screen = game.screen()
   for nudge in nudges {
     match nudge {
-      some(direction) => screen.press([left, right, up, down][Int(direction)])
+      some(direction) => screen.press(key_for(direction))
       none => screen.app.tick()
     }
 
@@ -219,4 +221,112 @@ test "the cues keep their columns, even as the speed gap passes 10 m/s" {
 
   // The harder throw is caught before it's that fast.
   expect gauge_widths.size == if forward == 24 { 2 } else { 1 }
+}
+
+// Returns the price that the bottom line gives, or none if it says that no catch is safe.
+fn price_in(line: Str) -> Int? {
+  if line.starts_with(" Free catch.") { return 0 }
+  (try line.cut_text("up to ").1).cut('.').0.to_int()
+}
+
+type Delay = Int where 0 <= it <= 4
+
+// Throws, and presses each key once its cue has read NOW for so many ticks. Returns the catch's
+// cost, or none if there was no catch.
+fn Screen.obey_cues(edit self, delays: [Delay; 2]) -> Int? {
+  before = @app.relay
+  var waits: [Int; 2] = [delays[0], delays[1]]
+  @press(" ")
+  while @app.relay.egg is :flying(_) {
+    line = @bottom_line()
+    for at, (words, key) in [("→ NOW", right), ("↓ NOW", down)] {
+      if not line.contains(words) { continue }
+      if waits[at] == 0 { @press(key) }
+      waits[at] -= 1
+    }
+
+    @app.tick()
+  }
+
+  if @app.relay.last_catch == before.last_catch and @app.relay.egg is not :held { return none }
+  @app.relay.shell.damage - before.shell.damage
+}
+
+test "if I press each key while it reads NOW, I catch the egg for no more than the forecast" (
+  game: Game,
+  columns: Columns,
+  delays: [[Delay; 2]; 3],
+) {
+  set_time_limit(120s)
+  var screen = game.screen((columns, 12))
+
+  // The later throws are made on the tick of the catch, while the holder runs and bounces.
+  for pair in delays {
+    price = price_in(screen.bottom_line()) else return
+    expect screen.obey_cues(pair) is some(cost) and cost <= price
+  }
+}
+
+test "in the real game, keys up to five ticks outside their windows still catch the egg" (
+  game: Game,
+) {
+  set_time_limit(120s)
+  relay = game.screen().app.relay
+  way = best_way(Rehearsal.of(relay) else panic("the egg is held")) else return
+  var dearest = 0
+  for run_offset in -5..10 {
+    for dip_offset in -5..10 {
+      run = way.run.map(window => window.opens + run_offset)
+      dip = way.dip.map(window => window.opens + dip_offset)
+      caught = play_for_real(relay, Presses { run, dip }) else panic("the egg was lost")
+      if 0 <= run_offset < 5 and 0 <= dip_offset < 5 { dearest = max(dearest, caught.damage) }
+    }
+  }
+
+  expect dearest == way.price
+}
+
+test "a key that arrives just as its window closes is called late, and still catches the egg" {
+  var player = Player(true)
+  player.press(" ")
+  expect player.cues_at(40).starts_with("→ NOW")
+  player.screen.press_with_tick(right)
+  player.tick += 1
+  expect player.cues_at(41).starts_with("→ late")
+  player.press_at(57, down)
+  expect player.finish() is not none
+}
+
+type Ticks = Int where 1 <= it <= 40
+type Move = arrow(Direction) | throw | wait(Ticks) | toggle
+type Moves = List<Move> where it.size <= 40
+
+test "the same keys give the same run, with the coach on, off or not there at all" (
+  game: Game,
+  moves: Moves,
+) {
+  var screen = game.screen((40, 12))
+  var bare = copy screen.app.relay
+  for move in moves {
+    match move {
+      :arrow(direction) => {
+        screen.press(key_for(direction))
+        bare.steer(direction)
+      }
+      :throw => {
+        screen.press(" ")
+        bare.throw()
+      }
+      :wait(ticks) => for _ in 0..ticks {
+        screen.app.tick()
+        bare.tick()
+      }
+      :toggle => screen.press("c")
+    }
+
+    relay = screen.app.relay
+    expect (relay.egg, relay.player, relay.aim) == (bare.egg, bare.player, bare.aim)
+    expect relay.troop == bare.troop and relay.bird == bare.bird
+    expect relay.shell == bare.shell and relay.distance == bare.distance
+  }
 }

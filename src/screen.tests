@@ -30,6 +30,12 @@ pub fn Screen.press(edit self, keys: Str) {
   _ = @render()
 }
 
+// Has the keys arrive when a tick is due, before its picture is drawn.
+pub fn Screen.press_with_tick(edit self, keys: Str) {
+  @session.advance(@session.next_timeout() else panic("time is stopped"))
+  @press(keys)
+}
+
 pub fn Screen.wait(edit self, time: Duration) {
   for _ in 0..time.ms() / 10 {
     @session.advance(10ms)
