@@ -1,6 +1,10 @@
 # Notes
 
 ## Open questions
+- Does the one-tick limit of rules 2 and 3 apply to rule 12 too? A key that arrives just as a tick is
+  due is handled after that tick. So one that's pressed in the last instant of NOW is `late`: it
+  still catches the egg, but may cost more than the price. For now an arrow counts at the tick when
+  it's handled, as it always has. The alternative is to take the tick back and replay it.
 - The bird can take the egg from the catcher's hands on the very tick of the catch. Is that a safe
   catch? The coach says yes, since the catch comes first and scores, though the run then ends.
 

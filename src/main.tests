@@ -114,3 +114,10 @@ test "with NO_COLOR, a high lob has its mark" {
   frame = screen_after("\x1b[A".repeat(14) + " ", has_color: false, time: 2s)
   expect frame.text().lines()[1].contains(" ▲ 6 m")
 }
+
+test "the forecast and the cues reach the terminal, with color or without" {
+  run_as_written()
+  has_color = each(true, false)
+  expect screen_after("\x1b[B".repeat(6), has_color).text().contains("\n Costs up to 18.")
+  expect screen_after(" ", has_color, time: 1s).text().contains("m/s   → ••      ↓ ••••••")
+}

@@ -207,29 +207,29 @@ fn verdict(last: Catch, is_narrow: Bool) -> Run {
   Run { ..short, text: "{short.text} {advice}" }
 }
 
+// Each help has nine lines, which leaves the bottom line clear on a terminal with 12 rows.
 const full_help = """
   Holding the egg
     ← →  throw slower or faster      ↑ ↓  higher or lower
     Space throws, and you become the gold monkey.
-
   Catching it: match its speed, or it cracks
     →  run with it     ←  stop, and then run back
     ↓  dip the branch under a steep lob     ↑  leap
-
+  The coach says what a catch can cost, if you press each
+    key once while it reads NOW. C hides or shows it.
   P carries on, R starts again, Q quits.
   """
 
-// This just fits a terminal of 40 by 12.
+// This just fits 40 columns.
 const narrow_help = """
-  Holding the egg
-    ← →  throw slower or faster
-    ↑ ↓  throw higher or lower
-    Space throws, and you become the
-    gold monkey.
-  Catching it: match its speed
-    →  run with it     ↑  leap
-    ←  stop, and then run back
-    ↓  dip the branch under a lob
+  Aim: ← → for speed, ↑ ↓ for height.
+  Space throws. You become the gold
+  monkey, and match the egg's speed:
+    → run with it     ← stop, run back
+    ↓ dip the branch  ↑ leap
+  The coach says what a catch can cost
+  if you press each key once, at NOW.
+  C hides or shows the coach.
   P carries on, R restarts, Q quits.
   """
 

@@ -188,6 +188,17 @@ test "the smallest terminal has all of the help" {
   expect screen.shows(each("dip the branch", "leap", "P carries on", "Q quits"))
 }
 
+test "the help explains the coach, and leaves its line whole for C to hide and show" {
+  var screen = Screen((each(40, 59, 60, 80), each(12, 13, 24)), seed: 7)
+  screen.press(each("", " "))
+  coached = screen.bottom_line()
+  screen.press("p")
+  expect ["The coach says", "NOW", "C hides or shows"].all(words => screen.shows(words))
+  expect screen.bottom_line() == coached
+  screen.press("c")
+  expect screen.bottom_line() != coached
+}
+
 test "when a run ends, a narrow terminal has the best score and says how to start again" {
   var screen = Screen(each((40, 12), (60, 20)))
   while screen.app.relay.egg is :held { pass_standing(edit screen.app.relay) }
