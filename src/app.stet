@@ -39,17 +39,36 @@ pub fn App.time_per_tick(self) -> Duration {
   if is_near { tick_time * 2 } else { tick_time }
 }
 
+type Event = arrow(Direction) | throw | tick
+
+// Returns the run after an event, with no coach about. Only the claims use it.
+fn uncoached(relay: Relay, event: Event) -> Relay {
+  var after = copy relay
+  match event {
+    :arrow(direction) => after.steer(direction)
+    :throw => after.throw()
+    :tick => after.tick()
+  }
+
+  after
+}
+
 pub fn App.steer(edit self, direction: Direction) {
+  claim identical(@relay, uncoached(old @relay, :arrow(direction)))
+
   @coach.note_arrow(direction)
   @relay.steer(direction)
 }
 
 pub fn App.throw(edit self) {
+  claim identical(@relay, uncoached(old @relay, :throw))
+
   if @relay.egg is :held { @coach.note_throw(@relay) }
   @relay.throw()
 }
 
 pub fn App.tick(edit self) {
+  claim identical(@relay, uncoached(old @relay, :tick))
   claim @best == max(old @best, @relay.distance)
 
   @coach.note_tick()

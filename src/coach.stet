@@ -20,6 +20,7 @@ pub type Coach {
   // The view runs several times for each tick or key, so the last search is kept.
   searched: Searched? = none,
 }
+  claim if @searched is some(last) { last.best == best_way(last.rehearsal) }
 
 pub fn Coach.new() -> Coach { Coach {} }
 
@@ -50,6 +51,8 @@ pub fn Coach.advice(edit self, relay: Relay) -> Advice {
 }
 
 fn cue(window: Window, first_press: Int?, tick: Int) -> Cue {
+  claim (result is :now) == (first_press is none and window.opens <= tick <= window.opens + 4)
+
   match first_press {
     some(press) if press < window.opens => :early
     some(press) if press <= window.last() => :good
@@ -61,6 +64,9 @@ fn cue(window: Window, first_press: Int?, tick: Int) -> Cue {
 
 // Returns the best way to catch a throw that's made now.
 fn Coach.way_for(edit self, relay: Relay) -> Way? {
+  // The saved search is never out of date.
+  claim if Rehearsal.of(relay) is some(now) { result == best_way(now) }
+
   rehearsal = try Rehearsal.of(relay)
   if @searched is some(last) and last.rehearsal == rehearsal { return last.best }
   best = best_way(rehearsal)

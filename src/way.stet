@@ -25,12 +25,41 @@ fn Way.rank(self) -> (Int, Int, Int, Int) {
   }
 }
 
+// A key is pressed just if it has a window, and then at most `slack` ticks outside it.
+spec fn is_near(press: Int?, window: Window?, slack: Int) -> Bool {
+  match window {
+    none => press is none
+    some(near) => press is some(tick) and near.opens - slack <= tick <= near.opens + 4 + slack
+  }
+}
+
+spec fn fits(presses: Presses, run: Window?, dip: Window?, slack: Int) -> Bool {
+  is_near(presses.run, run, slack) and is_near(presses.dip, dip, slack)
+}
+
+// Each key comes while the egg is flying, and it's caught for no more than the price.
+spec fn is_as_promised(outcome: Outcome?, presses: Presses, price: Int) -> Bool {
+  outcome is some(caught)
+    and caught.damage <= price
+    and not (presses.run is some(run) and run >= caught.ticks)
+    and not (presses.dip is some(dip) and dip >= caught.ticks)
+}
+
+spec fn Way.is_safe(self, rehearsal: Rehearsal) -> Bool {
+  every presses: Presses {
+    (not fits(presses, @run, @dip, 0) or is_as_promised(rehearsal.play(presses), presses, @price))
+      and (not fits(presses, @run, @dip, 5) or rehearsal.play(presses) is not none)
+  }
+}
+
 // Returns none if no way is safe.
 //
 // Playing every way would take many ticks' time. But each window has one multiple of five, so each
 // safe way has a sample in the survey, and costs at least as much. Once a safe way is found, that
 // rules out most of the rest unplayed.
 pub fn best_way(rehearsal: Rehearsal) -> Way? {
+  claim if result is some(way) { way.is_safe(rehearsal) }
+
   samples = rehearsal.survey(earliest_window, step: window_ticks)
   var search = Search { rehearsal }
   for sample in samples.sorted_by(each => each.damage) {
@@ -56,24 +85,66 @@ fn windows_around(press: Int?) -> List<Window?> {
 
 // Returns the ticks at which a key may come, if it's up to `slack` outside its window.
 fn ticks_near(window: Window?, slack: Size) -> List<Int?> {
+  claim every press: Int? {
+    if is_near(press, window, slack) { result.has(press) }
+  }
+
   near = window else return [none]
-  List.filled_by(window_ticks + 2 * slack, at => some(near.opens - slack + at))
+  var ticks = List<Int?>()
+  for tick in near.opens - slack..near.opens + window_ticks + slack {
+    invariant every earlier in near.opens - slack..tick { ticks.has(some(earlier)) }
+
+    ticks.push(tick)
+  }
+
+  ticks
+}
+
+fn presses_near(run: Window?, dip: Window?, slack: Size) -> List<Presses> {
+  claim every presses: Presses {
+    if fits(presses, run, dip, slack) { result.has(presses) }
+  }
+
+  (runs, dips) = (ticks_near(run, slack), ticks_near(dip, slack))
+  var all = List<Presses>()
+  for row, run_at in runs {
+    invariant every presses: Presses {
+      if runs[..row].has(presses.run) and dips.has(presses.dip) { all.has(presses) }
+    }
+
+    for column, dip_at in dips {
+      invariant every presses: Presses {
+        if runs[..row].has(presses.run) and dips.has(presses.dip) { all.has(presses) }
+      }
+
+      invariant every presses: Presses {
+        if presses.run == run_at and dips[..column].has(presses.dip) { all.has(presses) }
+      }
+
+      all.push(Presses { run: run_at, dip: dip_at })
+    }
+  }
+
+  all
 }
 
 // Ways overlap, so each rehearsal's outcome is kept for the others.
 type Search { rehearsal: Rehearsal, outcomes: Map<Presses, Outcome?> = Map(), best: Way? = none }
+  claim every presses, outcome in @outcomes { outcome == @rehearsal.play(presses) }
+  claim if @best is some(way) { way.is_safe(@rehearsal) }
 
 // Makes this way the best, if it's safe and beats the best so far.
 fn Search.consider(edit self, run: Window?, dip: Window?, least_price: Size) {
   var way = Way { run, dip, price: least_price }
   if not @is_beaten_by(way) { return }
-  (runs, dips) = (ticks_near(run, 0), ticks_near(dip, 0))
-  for run_at in runs {
-    for dip_at in dips {
-      damage = @damage_if_in_time(Presses { run: run_at, dip: dip_at }) else return
-      way.price = max(way.price, damage)
-      if not @is_beaten_by(way) { return }
-    }
+  inside = presses_near(run, dip, slack: 0)
+  for at, presses in inside {
+    invariant way.run == run and way.dip == dip
+    invariant every done in inside[..at] { is_as_promised(@rehearsal.play(done), done, way.price) }
+
+    damage = @damage_if_in_time(presses) else return
+    way.price = max(way.price, damage)
+    if not @is_beaten_by(way) { return }
   }
 
   if @is_forgiving(run, dip) { @best = way }
@@ -86,6 +157,8 @@ fn Search.is_beaten_by(self, way: Way) -> Bool {
 
 // Returns none unless the egg is caught, and each key comes while it's still flying.
 fn Search.damage_if_in_time(edit self, presses: Presses) -> Size? {
+  claim if result is some(damage) { is_as_promised(@rehearsal.play(presses), presses, damage) }
+
   caught = try @outcome(presses)
   if presses.run is some(tick) and tick >= caught.ticks { return none }
   if presses.dip is some(tick) and tick >= caught.ticks { return none }
@@ -93,17 +166,23 @@ fn Search.damage_if_in_time(edit self, presses: Presses) -> Size? {
 }
 
 fn Search.is_forgiving(edit self, run: Window?, dip: Window?) -> Bool {
-  (runs, dips) = (ticks_near(run, margin), ticks_near(dip, margin))
-  for run_at in runs {
-    for dip_at in dips {
-      if @outcome(Presses { run: run_at, dip: dip_at }) is none { return false }
-    }
+  claim every presses: Presses {
+    if result and fits(presses, run, dip, 5) { @rehearsal.play(presses) is not none }
+  }
+
+  nearby = presses_near(run, dip, slack: margin)
+  for at, presses in nearby {
+    invariant every done in nearby[..at] { @rehearsal.play(done) is not none }
+
+    if @outcome(presses) is none { return false }
   }
 
   true
 }
 
 fn Search.outcome(edit self, presses: Presses) -> Outcome? {
+  claim result == @rehearsal.play(presses)
+
   if @outcomes.get(presses) is some(known) { return known }
   outcome = @rehearsal.play(presses)
   @outcomes[presses] = outcome
