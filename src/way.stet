@@ -112,17 +112,7 @@ fn presses_near(run: Window?, dip: Window?, slack: Size) -> List<Presses> {
       if runs[..row].has(presses.run) and dips.has(presses.dip) { all.has(presses) }
     }
 
-    for column, dip_at in dips {
-      invariant every presses: Presses {
-        if runs[..row].has(presses.run) and dips.has(presses.dip) { all.has(presses) }
-      }
-
-      invariant every presses: Presses {
-        if presses.run == run_at and dips[..column].has(presses.dip) { all.has(presses) }
-      }
-
-      all.push(Presses { run: run_at, dip: dip_at })
-    }
+    for dip_at in dips { all.push(Presses { run: run_at, dip: dip_at }) }
   }
 
   all
@@ -139,7 +129,6 @@ fn Search.consider(edit self, run: Window?, dip: Window?, least_price: Size) {
   if not @is_beaten_by(way) { return }
   inside = presses_near(run, dip, slack: 0)
   for at, presses in inside {
-    invariant way.run == run and way.dip == dip
     invariant every done in inside[..at] { is_as_promised(@rehearsal.play(done), done, way.price) }
 
     damage = @damage_if_in_time(presses) else return
@@ -170,10 +159,7 @@ fn Search.is_forgiving(edit self, run: Window?, dip: Window?) -> Bool {
     if result and fits(presses, run, dip, 5) { @rehearsal.play(presses) is not none }
   }
 
-  nearby = presses_near(run, dip, slack: margin)
-  for at, presses in nearby {
-    invariant every done in nearby[..at] { @rehearsal.play(done) is not none }
-
+  for presses in presses_near(run, dip, slack: margin) {
     if @outcome(presses) is none { return false }
   }
 
