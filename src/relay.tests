@@ -58,7 +58,8 @@ fn Relay.expect_nearest_in_forest(self) {
   expect gaps[plan.receiver] == others.filter_map(gap => gap).min()
 }
 
-test "a throw from a leap off a pumped bough goes to the nearest monkey, over 100 m away" {
+// Returns a run that's ready for about the longest throw there is.
+pub fn pumped_leap() -> Relay {
   var relay = Relay.new(131_475), tick = 0
   set_aim(edit relay, Aim { forward: 28, upward: 28 })
   relay.throw()
@@ -72,6 +73,11 @@ test "a throw from a leap off a pumped bough goes to the nearest monkey, over 10
     tick += 1
   }
 
+  relay
+}
+
+test "a throw from a leap off a pumped bough goes to the nearest monkey, over 100 m away" {
+  relay = pumped_leap()
   expect relay.is_holding(4)
   relay.expect_nearest_in_forest()
   expect relay.plan()?.receiver == 19

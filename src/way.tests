@@ -1,7 +1,7 @@
 import ./flight { Aim }
 import ./players { set_aim }
 import ./rehearsal { Game }
-import ./relay { Relay, send_fast_bird }
+import ./relay { Relay, pumped_leap, send_fast_bird }
 
 fn first_throw(aim: Aim) -> Rehearsal {
   var relay = Relay.new(7)
@@ -99,6 +99,15 @@ test "the search agrees with trying them all, whichever keys are best" {
   }
 
   expect kinds.size == 4
+}
+
+test "the search agrees with trying them all, for a flight of over nine seconds" {
+  set_time_limit(120s)
+  var relay = pumped_leap()
+  set_aim(edit relay, Aim { forward: 10, upward: 28 })
+  rehearsal = Rehearsal.of(relay) else panic("the egg is held")
+  best = best_way(rehearsal)
+  expect rehearsal.path.size > 270 and best is not none and best == slow_best_way(rehearsal)
 }
 
 test "a bird who's close behind leaves only dearer ways, and then none" {

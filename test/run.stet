@@ -28,9 +28,20 @@ fn main() {
   var screen = tui.Pane.new(80, 24, 0)
   wait_for(terminal, edit screen, "Carried 0 m")
 
+  // The highest lobs take the longest to forecast, and each has to take less than a tick.
+  (up, down, right, left) = ("\x1b[A", "\x1b[B", "\x1b[C", "\x1b[D")
+  sweep = up.repeat(14) + (right.repeat(12) + left.repeat(12)).repeat(8) + down.repeat(14)
+  start = Clock.monotonic()
+  terminal.add("{sweep}c".bytes)
+  wait_for(terminal, edit screen, "Aim just over the gold monkey.")
+  time_per_aim = (Clock.monotonic() - start) / sweep.count("\x1b")
+  if time_per_aim > 1s / 30 { panic("each aim took {time_per_aim}") }
+  terminal.add("c".bytes)
+
   // Lower the aim onto the next monkey, who stands still and takes a clumsy catch.
   terminal.add("\x1b[B\x1b[B\x1b[B ".bytes)
   wait_for(terminal, edit screen, "Speed gap")
+  wait_for(terminal, edit screen, "Stand still")
   wait_for(terminal, edit screen, "Crack!")
   wait_for(terminal, edit screen, "Carried 6 m")
   terminal.add("q".bytes)
