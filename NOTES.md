@@ -1,12 +1,11 @@
 # Notes
 
 ## Open questions
-- Does the one-tick limit of rules 2 and 3 apply to rule 12 too? A key that arrives just as a tick is
-  due is handled after that tick. So one that's pressed in the last instant of NOW is `late`: it
-  still catches the egg, but may cost more than the price. For now an arrow counts at the tick when
-  it's handled, as it always has. The alternative is to take the tick back and replay it.
-- The bird can take the egg from the catcher's hands on the very tick of the catch. Is that a safe
-  catch? The coach says yes, since the catch comes first and scores, though the run then ends.
+- Should a cued key ever beat the leftover rule? A window can open at tick 10, so a cue could read
+  NOW for an arrow that's being ignored, which would break rule 12. For now the arrow is ignored, and
+  the coach plans around it. So on some aims the forecast is dearer, or has no safe catch, until 11
+  ticks after a tap of → or ↓. The alternative is to let a press through while its cue reads NOW.
+  That keeps the forecast steady, but the coach would then change the run, even while it's hidden.
 
 ## Rules that must always hold
 1. The egg never has two holders, and it changes hands only by a throw and a catch.
@@ -31,9 +30,14 @@
 11. The close-up shows every crack, and nothing that looks like a crack and isn't one, with color or
     without.
 12. If I press each cued key once while it reads NOW, and no other arrow, I catch the egg, and it
-    costs no more than the coach's price at the throw.
+    costs no more than the coach's price at the throw. An arrow counts at the tick when it's
+    handled, so one that arrives just as NOW ends is late.
 13. The coach only advises. The same arrows and throws at the same ticks give the same run, with it
     on or off.
+14. A leftover changes nothing, and the run goes just as if I hadn't pressed it. It's a press of my
+    last aiming arrow at ticks 0 to 14 of a hasty throw's flight. A throw is hasty if my last aiming
+    press came at most 10 ticks before it.
+15. Any other arrow works at once.
 
 ## Other rules
 - The receiver is the monkey nearest the path, even one who's behind the holder or can't make the
@@ -47,6 +51,10 @@
   never falls off, and a holder can't be moved.
 - A throw takes on the thrower's velocity, so a bouncing branch bends it. The path shows that.
 - The aim carries over from one throw to the next.
+- An aiming press is any arrow pressed while the egg is held and the game isn't paused, even one at
+  the aim's limit. Each catch and each new run starts with none, and no ticks pass in a pause.
+- Every leftover is ignored, and the screen says nothing about it. The other three arrows don't end
+  the 15 ticks, but a catch does, and then the arrow aims again at once.
 - A leap from a rising branch goes higher.
 - Time runs at half speed while the egg is within 2.5 m of the catcher's hands.
 - The difference in speed is rounded down to a whole millimeter per second. The bottom line shows it
@@ -87,6 +95,9 @@
 - A way is safe if, at any ticks of its windows, each key comes while the egg flies and the egg is
   caught, and it's still caught with either key or both up to five ticks outside. Its price is the
   most that the catch costs with the keys inside, even if that breaks the egg.
+- A catch on the very tick when the bird arrives is a safe one. It scores, and then the run ends.
+- If a throw made now would be hasty, the coach judges each way with its leftovers ignored. So it
+  never cues a leftover.
 - The coach picks the cheapest safe way. A tie goes to standing still, then → alone, then ↓ alone,
   then both, and after that to the latest → window, and then the latest ↓ window.
 - The way is fixed at the throw, so it may be one tick newer than the last forecast. It's fixed, and
@@ -94,6 +105,6 @@
 - Beside a forecast, the keys are the first words left out, and then the reason for a crack. The
   last catch's cost always shows, and so does `P is for help` before the first throw.
 - A cue has a dot for every four ticks until its window opens, rounded up, and six at most. Only the
-  first press of its own key changes it, and a press during a pause doesn't count.
+  first press of its own key changes it, and neither a leftover nor a press in a pause counts.
 - Each key's cue has the same column in every flight, so ↓ alone leaves the place for → blank.
 - From 40 by 12 up, the pause's help leaves the bottom line clear.
