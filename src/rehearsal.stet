@@ -11,30 +11,39 @@ pub data Presses { run: Int? = none, dip: Int? = none }
 pub data Outcome { ticks: Int, damage: Size }
 
 // All that a catch depends on, apart from the keys. The path ends at the ground or at the bird.
-pub type Rehearsal { pub readonly path: List<Flight>, catcher: Monkey }
+pub type Rehearsal {
+  pub readonly path: List<Flight>,
+  catcher: Monkey,
+  // The first ticks at which → and ↓ work. An earlier press is a leftover, and does nothing.
+  run_from: Size,
+  dip_from: Size,
+}
 
 // Returns the rehearsal of a throw made now, or none if the egg isn't held.
 pub fn Rehearsal.of(relay: Relay) -> Rehearsal? {
   plan = try relay.plan()
   catcher = relay.troop[plan.receiver]
+  (run_from, dip_from) = (relay.works_from(:right), relay.works_from(:down))
 
   // The bird follows only the egg, so she reaches it at the same tick whatever the catcher does.
   var bird = copy relay.bird
   for tick in 1..plan.path.size {
     egg = plan.path[tick].position
     bird.chase(egg)
-    if bird.has_reached(egg) { return Rehearsal { path: plan.path[..=tick], catcher } }
+    if bird.has_reached(egg) {
+      return Rehearsal { path: plan.path[..=tick], catcher, run_from, dip_from }
+    }
   }
 
-  Rehearsal { path: plan.path, catcher }
+  Rehearsal { path: plan.path, catcher, run_from, dip_from }
 }
 
 // Returns none if the ground or the bird gets the egg first. Its steps are in Relay.tick's order.
 pub fn Rehearsal.play(self, presses: Presses) -> Outcome? {
   var catcher = copy @catcher
   for tick, egg in @path[1..] {
-    if presses.run == tick { catcher.steer(:right) }
-    if presses.dip == tick { catcher.steer(:down) }
+    if presses.run == tick and tick >= @run_from { catcher.steer(:right) }
+    if presses.dip == tick and tick >= @dip_from { catcher.steer(:down) }
     catcher.tick()
     if damage_if_caught(catcher, egg) is some(damage) { return Outcome { ticks: tick + 1, damage } }
   }
@@ -57,7 +66,7 @@ pub fn Rehearsal.survey(self, first: Int, step: Int) -> List<Sample> {
   var branches: List<Branch> = [Branch { presses: Presses {}, catcher: @catcher }]
   var samples = List<Sample>()
   for tick, egg in @path[1..] {
-    if tick >= first and tick % step == 0 { branch_out(edit branches, tick) }
+    if tick >= first and tick % step == 0 { @branch_out(edit branches, tick) }
     for at in reverse 0..branches.size {
       branches[at].catcher.tick()
       damage = damage_if_caught(branches[at].catcher, egg) else continue
@@ -69,18 +78,18 @@ pub fn Rehearsal.survey(self, first: Int, step: Int) -> List<Sample> {
 }
 
 // Adds the branches in which →, ↓ or both are pressed at this tick.
-fn branch_out(edit branches: List<Branch>, tick: Int) {
+fn Rehearsal.branch_out(self, edit branches: List<Branch>, tick: Int) {
   var runners = branches.filter(branch => branch.presses.run is none)
   for edit runner in runners {
     runner.presses.run = tick
-    runner.catcher.steer(:right)
+    if tick >= @run_from { runner.catcher.steer(:right) }
   }
 
   branches.append(runners)
   var dippers = branches.filter(branch => branch.presses.dip is none)
   for edit dipper in dippers {
     dipper.presses.dip = tick
-    dipper.catcher.steer(:down)
+    if tick >= @dip_from { dipper.catcher.steer(:down) }
   }
 
   branches.append(dippers)

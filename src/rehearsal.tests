@@ -1,6 +1,6 @@
-import ./flight { Aim }
+import ./flight { Aim, Direction }
 import ./players { set_aim, throw_and_catch }
-import ./relay { send_fast_bird }
+import ./relay { send_fast_bird, set_hasty_arrow }
 import ./screen { Passes, Screen }
 
 // Makes the throw in a copy of the real game.
@@ -24,7 +24,7 @@ pub fn play_for_real(before: Relay, presses: Presses) -> Outcome? {
 type BirdGap = Int where 100 <= it <= 3000
 
 // A game in which the egg is held. Its boughs may be bouncing, or the bird may have been let close.
-pub data Game { seed: Int, passes: Passes, bird_gap: BirdGap?, aim: Aim }
+pub data Game { seed: Int, passes: Passes, bird_gap: BirdGap?, aim: Aim, hasty_arrow: Direction? }
 
 pub fn Game.screen(self, size: (Int, Int) = (80, 24)) -> Screen {
   var screen = Screen(size, @seed)
@@ -35,6 +35,7 @@ pub fn Game.screen(self, size: (Int, Int) = (80, 24)) -> Screen {
   }
 
   set_aim(edit relay, @aim)
+  set_hasty_arrow(edit relay, @hasty_arrow)
   screen
 }
 
@@ -51,6 +52,14 @@ test "seed 7's first aim is dropped by standing still, and free with the right k
   expect rehearsal.play(Presses {}) is none
   expect rehearsal.play(Presses { run: 38, dip: 57 })?.damage == 0
   expect rehearsal.play(Presses { run: 36, dip: 55 })?.damage == 2
+}
+
+test "a rehearsal ignores a leftover for just as long as the real throw does" {
+  var relay = Relay.new(7)
+  set_aim(edit relay, Aim { forward: 24, upward: 13 })
+  set_hasty_arrow(edit relay, each(none, some(Direction.right), some(:down)))
+  presses = Presses { run: each(0, 14, 15), dip: each(0, 14, 15) }
+  expect Rehearsal.of(relay)?.play(presses) == play_for_real(relay, presses)
 }
 
 test "there's nothing to rehearse once the egg is thrown" {

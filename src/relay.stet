@@ -11,6 +11,12 @@ import ./troop { extend_to, nearest_to, squared_gap }
 // from a running leap off a pumped bough, goes about 110 m.
 const lookahead = 150 * meter
 
+// A throw is hasty if the last aiming press came at most this many ticks before it.
+const hasty_ticks = 10
+
+// That arrow is then ignored for this many ticks of the flight.
+const leftover_ticks = 15
+
 pub type Loss = cracked | dropped | reclaimed
 
 // A held egg is in the player's hands, and nothing else records a holder, so there can't be two.
@@ -18,6 +24,9 @@ pub type Egg = held | flying(Flight) | lost(Loss, Vector)
 
 // The velocities of the egg and its catcher as they met, and what that cost.
 pub data Catch { egg: Vector, catcher: Vector, damage: Size }
+
+// An arrow that aimed, and the ticks for which the egg has been held and has flown since.
+data AimingPress { arrow: Direction, ticks_held: Size = 0, ticks_flown: Size = 0 }
 
 pub type Relay {
   pub readonly troop: List<Monkey>,
@@ -32,6 +41,8 @@ pub type Relay {
   pub readonly bird: Bird,
   // The bird waits for the first throw.
   pub readonly has_started: Bool = false,
+  // Each catch starts with none.
+  last_press: AimingPress? = none,
   rng: random.Rng,
 }
   claim @player < @troop.size
@@ -134,7 +145,20 @@ pub fn Relay.plan(self) -> Plan? {
   Plan { receiver: nearest_to(path, @troop, thrower: @player), path }
 }
 
-// An arrow aims while the egg is held, and moves the catcher while it flies.
+// Returns the first tick of the flight at which this arrow works. While the egg is held, that's for
+// a throw made now.
+pub fn Relay.works_from(self, direction: Direction) -> Size {
+  press = @last_press else return 0
+  if press.arrow == direction and press.ticks_held <= hasty_ticks { leftover_ticks } else { 0 }
+}
+
+// A leftover is one more aiming tap, which slipped in just after a hasty throw.
+pub fn Relay.is_leftover(self, direction: Direction) -> Bool {
+  press = @last_press else return false
+  @egg is :flying(_) and press.ticks_flown < @works_from(direction)
+}
+
+// An arrow aims while the egg is held. While it flies, any but a leftover moves the catcher.
 pub fn Relay.steer(edit self, direction: Direction) {
   claim @egg == old @egg and @bird == old @bird
   claim if @egg is not :held { @aim == old @aim }
@@ -145,8 +169,11 @@ pub fn Relay.steer(edit self, direction: Direction) {
   claim every i in 0..@troop.size { i == @player or @troop[i] == (old @troop)[i] }
 
   match @egg {
-    :held => @aim.nudge(direction)
-    :flying(_) => @troop[@player].steer(direction)
+    :held => {
+      @aim.nudge(direction)
+      @last_press = AimingPress { arrow: direction }
+    }
+    :flying(_) => if not @is_leftover(direction) { @troop[@player].steer(direction) }
     :lost(_, _) => {}
   }
 }
@@ -214,10 +241,16 @@ pub fn Relay.tick(edit self) {
   claim if old @egg is :lost(_, _) { @bird == old @bird }
 
   is_chased = @has_started and @egg is not :lost(_, _)
+  @age_last_press()
   for edit monkey in @troop { monkey.tick() }
   if @egg is :flying(flight) { @fly_to(flight.next()) }
   if is_chased { @chase() }
   extend_to(edit @troop, @egg_position().x + lookahead, edit @rng)
+}
+
+fn Relay.age_last_press(edit self) {
+  edit press = @last_press else return
+  if @egg is :held { press.ticks_held += 1 } else { press.ticks_flown += 1 }
 }
 
 fn Relay.fly_to(edit self, flight: Flight) {
@@ -241,6 +274,7 @@ fn Relay.catch_egg(edit self, flight: Flight) {
 
   @distance = max(@distance, catcher.x)
   @egg = if @shell.is_broken() { :lost(:cracked, catcher.hands()) } else { :held }
+  @last_press = none
   catcher.halt()
 }
 

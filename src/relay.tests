@@ -136,6 +136,24 @@ test "arrows move the catcher, and not the aim, while the egg flies" {
   expect relay.aim == Aim {} and relay.troop[1].speed > 0 and relay.troop[0].speed == 0
 }
 
+test "the last aiming arrow is ignored at ticks 0 to 14 of a throw made within 10 ticks of it" {
+  (aimed, pressed) = (each(Direction.all), each(Direction.all))
+  (ticks_held, ticks_flown) = (each(0, 10, 11), each(0, 14, 15))
+  var relay = Relay.new(7)
+  relay.steer(aimed)
+  for _ in 0..ticks_held { relay.tick() }
+  relay.throw()
+  for _ in 0..ticks_flown { relay.tick() }
+  before = relay.troop
+  relay.steer(pressed)
+  expect (relay.troop == before) == (pressed == aimed and ticks_held <= 10 and ticks_flown <= 14)
+}
+
+// Has a throw made now be hasty with this arrow, or not hasty at all, and leaves the aim alone.
+pub fn set_hasty_arrow(edit relay: Relay, hasty_arrow: Direction?) {
+  relay.last_press = hasty_arrow.map(arrow => AimingPress { arrow })
+}
+
 test "arrows change only the aim while the egg is held, at the start or after a pass" {
   var relay = Relay.new(1)
   if each(false, true) { pass_running(edit relay) }

@@ -1,11 +1,12 @@
-import ./flight { Aim }
+import ./flight { Aim, Direction }
 import ./players { set_aim }
 import ./rehearsal { Game }
-import ./relay { Relay, pumped_leap, send_fast_bird }
+import ./relay { Relay, pumped_leap, send_fast_bird, set_hasty_arrow }
 
-fn first_throw(aim: Aim) -> Rehearsal {
+fn first_throw(aim: Aim, hasty_arrow: Direction? = none) -> Rehearsal {
   var relay = Relay.new(7)
   set_aim(edit relay, aim)
+  set_hasty_arrow(edit relay, hasty_arrow)
   Rehearsal.of(relay) else panic("the egg is held")
 }
 
@@ -99,6 +100,26 @@ test "the search agrees with trying them all, whichever keys are best" {
   }
 
   expect kinds.size == 4
+}
+
+test "a hasty throw's way is the best of them all, and never has a window on a leftover" {
+  set_time_limit(120s)
+  arrow = each(Direction.right, :down)
+  var changed_ways = 0
+  for forward in 18..=28 by 2 {
+    for upward in -2..=14 by 2 {
+      aim = Aim { forward, upward }
+      rehearsal = first_throw(aim, arrow)
+      best = best_way(rehearsal)
+      expect best == slow_best_way(rehearsal)
+      if best != best_way(first_throw(aim)) { changed_ways += 1 }
+      way = best else continue
+      window = (if arrow is :right { way.run } else { way.dip }) else continue
+      expect window.opens >= 15
+    }
+  }
+
+  expect changed_ways > 0
 }
 
 test "the search agrees with trying them all, for a flight of over nine seconds" {
