@@ -56,7 +56,7 @@ fn uncoached(relay: Relay, event: Event) -> Relay {
 pub fn App.steer(edit self, direction: Direction) {
   claim identical(@relay, uncoached(old @relay, :arrow(direction)))
 
-  @coach.note_arrow(direction)
+  if not @relay.is_leftover(direction) { @coach.note_arrow(direction) }
   @relay.steer(direction)
 }
 

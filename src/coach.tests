@@ -5,30 +5,30 @@ import ./relay { send_fast_bird }
 import ./screen { Columns, Screen, down, left, right, up }
 
 // Seed 7, at 80 by 24 in color and at 40 by 12 without.
-type Player { screen: Screen, has_color: Bool, tick: Int = 0 }
+pub type Player { pub screen: Screen, has_color: Bool, tick: Int = 0 }
 
-fn Player.new(has_color: Bool) -> Player {
+pub fn Player.new(has_color: Bool) -> Player {
   Player { screen: Screen(if has_color { (80, 24) } else { (40, 12) }, seed: 7), has_color }
 }
 
-fn Player.line(edit self) -> Text { @screen.bottom_line(@has_color) }
+pub fn Player.line(edit self) -> Text { @screen.bottom_line(@has_color) }
 
-fn Player.press(edit self, keys: Str) { @screen.press(keys) }
+pub fn Player.press(edit self, keys: Str) { @screen.press(keys) }
 
 // Lets time pass until this tick, and returns the words after the speed gap.
-fn Player.cues_at(edit self, tick: Int) -> Text {
+pub fn Player.cues_at(edit self, tick: Int) -> Text {
   for _ in @tick..tick { @screen.app.tick() }
   @tick = tick
   @line().words().list()[4..].join(" ")
 }
 
-fn Player.press_at(edit self, tick: Int, keys: Str) {
+pub fn Player.press_at(edit self, tick: Int, keys: Str) {
   _ = @cues_at(tick)
   @press(keys)
 }
 
 // Lets the flight end, and returns the damage and the meters scored, or none for a drop.
-fn Player.finish(edit self) -> (Int, Int)? {
+pub fn Player.finish(edit self) -> (Int, Int)? {
   while @screen.app.relay.egg is :flying(_) { @screen.app.tick() }
   @tick = 0
   relay = @screen.app.relay
