@@ -65,7 +65,7 @@ test "the forecast follows the bird, though nothing else has moved" {
   expect player.line().starts_with(" No safe catch. ")
 }
 
-fn key_for(direction: Direction) -> Str { [left, right, up, down][Int(direction)] }
+pub fn key_for(direction: Direction) -> Str { [left, right, up, down][Int(direction)] }
 
 type Nudges = List<Direction?> where it.size <= 12
 
@@ -265,6 +265,27 @@ test "if I press each key while it reads NOW, I catch the egg for no more than t
     price = price_in(screen.bottom_line()) else return
     expect screen.obey_cues(pair) is some(cost) and cost <= price
   }
+}
+
+// These aims have windows that open before tick 15, unless that key would be a leftover.
+test "after a hasty throw too, each key at NOW catches the egg for no more than the forecast" {
+  aim = each(
+    Aim { forward: 14, upward: 14 },
+    Aim { forward: 22, upward: -4 },
+    Aim { forward: 24, upward: 8 },
+    Aim { forward: 26, upward: 4 },
+  )
+
+  var screen = Screen((40, 12), seed: 7)
+  set_aim(edit screen.app.relay, aim)
+  screen.press(each(left + right, up + down))
+  forecast = price_in(screen.bottom_line())
+
+  // Only an early dip gets under the lowest throw.
+  expect (forecast is none) == (aim.upward == -4 and screen.app.relay.works_from(:down) == 15)
+  price = forecast else return
+  delay: Delay = each(0, 4)
+  expect screen.obey_cues([delay, delay]) is some(cost) and cost <= price
 }
 
 test "in the real game, keys up to five ticks outside their windows still catch the egg" (

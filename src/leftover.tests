@@ -1,8 +1,8 @@
 // Plays hasty throws through the view, with the keys that a player would press.
-import ./coach { Player }
-import ./flight { Aim }
+import ./coach { Player, key_for }
+import ./flight { Aim, Direction }
 import ./monkey { Monkey }
-import ./screen { down, left, right, up }
+import ./screen { Screen, down, left, right, up }
 
 fn Player.catcher(self) -> Monkey { @screen.app.relay.troop[@screen.app.relay.player] }
 
@@ -153,4 +153,93 @@ test "the coach plans around an arrow that a hasty throw would ignore" {
   expect player.line().starts_with(forecast)
   player.press(" ")
   expect player.cues_at(11) == cues
+}
+
+// The slow model follows the ticket's own words. It keeps each aiming press, with its tick.
+type Model { now: Int = 0, aiming_presses: List<(Direction, Int)> = [], thrown_at: Int? = none }
+
+fn Model.is_leftover(self, arrow: Direction) -> Bool {
+  thrown_at = @thrown_at else return false
+  (last_arrow, pressed_at) = @aiming_presses.last() else return false
+  thrown_at - pressed_at <= 10 and 0 <= @now - thrown_at <= 14 and arrow == last_arrow
+}
+
+// One screen gets every key. The other gets no leftovers, and must never look or play differently.
+type Twins { all_keys: Screen, no_leftovers: Screen, model: Model = Model {} }
+
+fn Twins.press(edit self, keys: Str) {
+  @all_keys.press(keys)
+  @no_leftovers.press(keys)
+}
+
+fn Twins.steer(edit self, arrow: Direction) {
+  if @model.is_leftover(arrow) { return @all_keys.press(key_for(arrow)) }
+  before = @all_keys.app.relay
+  var aim = copy before.aim, troop = copy before.troop
+  if before.egg is :held {
+    aim.nudge(arrow)
+    @model.aiming_presses.push((arrow, @model.now))
+  }
+
+  if before.egg is :flying(_) { troop[before.player].steer(arrow) }
+  @press(key_for(arrow))
+  expect @all_keys.app.relay.aim == aim and @all_keys.app.relay.troop == troop
+}
+
+fn Twins.throw(edit self) {
+  if @all_keys.app.relay.egg is :held { @model.thrown_at = @model.now }
+  @press(" ")
+}
+
+fn Twins.tick(edit self) {
+  @all_keys.app.tick()
+  @no_leftovers.app.tick()
+  @model.now += 1
+  if @model.thrown_at is not none and @all_keys.app.relay.egg is not :flying(_) {
+    @model = Model {}
+  }
+}
+
+type Ticks = Int where 1 <= it <= 16
+type Move = arrow(Direction) | throw | wait(Ticks) | pause(Direction) | land | restart
+type Moves = List<Move> where it.size <= 6
+
+// A round taps one arrow on each side of Space, so that many of its presses are near the limits.
+data Round { arrow: Direction, before: Moves, after: Moves, ending: Moves }
+type Rounds = List<Round> where it.size <= 3
+
+fn Round.moves(self) -> List<Move> {
+  tap: List<Move> = [:arrow(@arrow)]
+  tap + @before + [:throw] + @after.flat_map(move => [move] + tap) + [:land] + @ending
+}
+
+fn Twins.make(edit self, move: Move) {
+  match move {
+    :arrow(arrow) => @steer(arrow)
+    :throw => @throw()
+    :wait(ticks) => for _ in 0..ticks { @tick() }
+    :pause(arrow) => @press("p{key_for(arrow)}p")
+    :land => while @all_keys.app.relay.egg is :flying(_) { @tick() }
+    :restart => {
+      @press("r")
+      @model = Model {}
+    }
+  }
+}
+
+test "in any game, a leftover changes nothing and any other arrow works at once" (
+  seed: Int,
+  rounds: Rounds,
+) {
+  set_time_limit(120s)
+  var twins = Twins { all_keys: Screen((40, 12), seed), no_leftovers: Screen((40, 12), seed) }
+
+  // This aim is often caught standing still, so that a run gets past its first throw.
+  for _ in 0..4 { twins.steer(:down) }
+  for move in rounds.flat_map(round => round.moves()) {
+    twins.make(move)
+    (run, twin) = (twins.all_keys.app.relay, twins.no_leftovers.app.relay)
+    expect (run.egg, run.aim, run.troop, run.shell) == (twin.egg, twin.aim, twin.troop, twin.shell)
+    expect twins.all_keys.render().text() == twins.no_leftovers.render().text()
+  }
 }
