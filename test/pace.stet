@@ -1,5 +1,6 @@
 // Times the coach's forecast for every aim, from a holder who's leaping off a bouncing bough. Those
-// flights are the longest, and so the slowest to search.
+// flights are the longest, and so the slowest to search. A hasty throw has fewer safe ways to rule
+// the rest out, so each aim is timed after a tap of each arrow.
 import /src/coach { Coach }
 import /src/flight { Direction }
 import /src/motion { ticks_per_second }
@@ -47,7 +48,14 @@ fn main() {
   var relay = pumped_leap()
   for _ in 4..=28 {
     for _ in -4..=28 {
-      if not is_within_a_tick(relay) { panic("the forecast for {relay.aim} took over a tick") }
+      for arrow in Direction.all {
+        var tapped = copy relay
+        tapped.steer(arrow)
+        if not is_within_a_tick(tapped) {
+          panic("the forecast for {tapped.aim} took over a tick, after a tap of {arrow}")
+        }
+      }
+
       relay.steer(:down)
     }
 
