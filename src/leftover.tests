@@ -202,15 +202,21 @@ fn Twins.tick(edit self) {
 
 type Ticks = Int where 1 <= it <= 16
 type Move = arrow(Direction) | throw | wait(Ticks) | pause(Direction) | land | restart
-type Moves = List<Move> where it.size <= 6
+type Moves = List<Move> where it.size <= 3
+type Hesitation = Int where 9 <= it <= 12
 
-// A round taps one arrow on each side of Space, so that many of its presses are near the limits.
-data Round { arrow: Direction, before: Moves, after: Moves, ending: Moves }
-type Rounds = List<Round> where it.size <= 3
+// A round may aim with its arrow, and then taps it on every tick from 0 to 15 of the flight, so
+// that it meets both limits. Its other moves may be anything.
+data Round { arrow: Direction, is_aimed: Bool, hesitation: Hesitation?, others: [Moves; 3] }
 
 fn Round.moves(self) -> List<Move> {
-  tap: List<Move> = [:arrow(@arrow)]
-  tap + @before + [:throw] + @after.flat_map(move => [move] + tap) + [:land] + @ending
+  var moves = copy @others[0]
+  if @is_aimed { moves.push(:arrow(@arrow)) }
+  if @hesitation is some(ticks) { moves.push(:wait(ticks)) }
+  moves.push(:throw)
+  moves.extend(@others[1])
+  for _ in 0..=15 { moves.extend([:arrow(@arrow), :wait(1)]) }
+  moves + @others[2] + [:land]
 }
 
 fn Twins.make(edit self, move: Move) {
@@ -229,7 +235,7 @@ fn Twins.make(edit self, move: Move) {
 
 test "in any game, a leftover changes nothing and any other arrow works at once" (
   seed: Int,
-  rounds: Rounds,
+  rounds: [Round; 3],
 ) {
   set_time_limit(120s)
   var twins = Twins { all_keys: Screen((40, 12), seed), no_leftovers: Screen((40, 12), seed) }
