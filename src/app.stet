@@ -56,6 +56,9 @@ fn uncoached(relay: Relay, event: Event) -> Relay {
 pub fn App.steer(edit self, direction: Direction) {
   claim identical(@relay, uncoached(old @relay, :arrow(direction)))
 
+  // Not even a cue notices a leftover.
+  claim if (old @relay).is_leftover(direction) { identical(self, old self) }
+
   if not @relay.is_leftover(direction) { @coach.note_arrow(direction) }
   @relay.steer(direction)
 }
@@ -82,6 +85,7 @@ pub fn App.tick(edit self) {
 pub fn App.restart(edit self) {
   claim @best == old @best and @coach.is_on == old @coach.is_on
   claim @relay.is_holding(0) and @relay.distance == 0 and @relay.shell.damage == 0
+  claim every direction: Direction { @relay.works_from(direction) == 0 }
 
   self = App { ..App.new(@seed +% 1), best: @best, coach: @coach }
 }

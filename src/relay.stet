@@ -72,6 +72,8 @@ pub type Relay {
     (@shell == old @shell and @distance == old @distance)
       or (old @egg is :flying(_) and @egg is not :flying(_) and @egg is not :lost(:dropped, _))
   }
+  // A throw's 15 ticks start from 0.
+  claim if @egg is :held and @last_press is some(press) { press.ticks_flown == 0 }
   // A lost egg stays lost.
   claim every method {
     if old @egg is :lost(_, _) { @egg == old @egg }
@@ -85,7 +87,7 @@ spec fn is_at_beak(bird: Bird, egg: Vector) -> Bool {
 pub data Plan { path: List<Flight>, receiver: Size }
 
 pub fn Relay.new(seed: Int) -> Relay {
-  claim not result.has_started
+  claim not result.has_started and result.last_press is none
 
   var troop = List<Monkey>(), rng = random.new(seed)
   extend_to(edit troop, lookahead, edit rng)
@@ -154,8 +156,29 @@ pub fn Relay.works_from(self, direction: Direction) -> Size {
 
 // A leftover is one more aiming tap, which slipped in just after a hasty throw.
 pub fn Relay.is_leftover(self, direction: Direction) -> Bool {
+  claim result
+    == (@egg is :flying(_)
+      and @last_press is some(last)
+      and last.arrow == direction
+      and last.ticks_held <= 10
+      and last.ticks_flown <= 14)
+
   press = @last_press else return false
   @egg is :flying(_) and press.ticks_flown < @works_from(direction)
+}
+
+// These return what an arrow that works makes of the aim and of a catcher. Only the claims use
+// them.
+fn nudged(aim: Aim, direction: Direction) -> Aim {
+  var after = copy aim
+  after.nudge(direction)
+  after
+}
+
+fn steered(catcher: Monkey, direction: Direction) -> Monkey {
+  var after = copy catcher
+  after.steer(direction)
+  after
 }
 
 // An arrow aims while the egg is held. While it flies, any but a leftover moves the catcher.
@@ -167,6 +190,16 @@ pub fn Relay.steer(edit self, direction: Direction) {
   claim if @egg is not :flying(_) { @troop == old @troop }
   claim @troop.size == old @troop.size
   claim every i in 0..@troop.size { i == @player or @troop[i] == (old @troop)[i] }
+
+  // A leftover changes nothing, and any other arrow works at once.
+  claim if (old self).is_leftover(direction) { identical(self, old self) }
+  claim if @egg is :held { @aim == nudged(old @aim, direction) }
+  claim if @egg is :flying(_) and not (old self).is_leftover(direction) {
+    @troop[@player] == steered((old @troop)[@player], direction)
+  }
+
+  claim @last_press
+    == if @egg is :held { some(AimingPress { arrow: direction }) } else { old @last_press }
 
   match @egg {
     :held => {
@@ -185,6 +218,7 @@ pub fn Relay.throw(edit self) {
 
   claim if old @egg is not :held { @egg == old @egg }
   claim @aim == old @aim and @troop == old @troop and @bird == old @bird
+  claim @last_press == old @last_press
 
   plan = @plan() else return
   @egg = :flying(plan.path[0])
@@ -217,6 +251,23 @@ pub fn Relay.tick(edit self) {
   claim @shell.cracks.size
     == old @shell.cracks.size + if @shell.damage > old @shell.damage { 1 } else { 0 }
   claim @aim == old @aim
+
+  // The last aiming press gets one tick older, until a catch ends it.
+  claim if old @last_press is none or (old @egg is :flying(_) and @egg is :held) {
+    @last_press is none
+  }
+
+  claim if old @last_press is some(before) and old @egg is :held {
+    @last_press is some(now)
+      and now.arrow == before.arrow
+      and now.ticks_held == before.ticks_held + 1
+  }
+
+  claim if old @last_press is some(before) and @egg is :flying(_) {
+    @last_press is some(now)
+      and (now.arrow, now.ticks_held) == (before.arrow, before.ticks_held)
+      and now.ticks_flown == before.ticks_flown + 1
+  }
 
   // The troop never runs out.
   claim @troop[@troop.size - 1].x >= @egg_position().x + 150 * meter
