@@ -2,9 +2,9 @@
 
 ## Open questions
 - Should a cued key ever beat the leftover rule? A window can open at tick 10, so a cue could read
-  NOW for an arrow that's being ignored, which would break rule 12. For now the arrow is ignored, and
-  the coach plans around it. So on some aims the forecast is dearer, or has no safe catch, until 11
-  ticks after a tap of → or ↓. The alternative is to let a press through while its cue reads NOW.
+  NOW for an arrow that's being ignored, which would break rule 12. For now the arrow is ignored,
+  and the coach plans around it. So on some aims the forecast is dearer, or has no safe catch, for
+  10 ticks after a tap of → or ↓. The alternative is to let a press through while its cue reads NOW.
   That keeps the forecast steady, but the coach would then change the run, even while it's hidden.
 
 ## Rules that must always hold
