@@ -34,3 +34,38 @@ Both follow the rules in NOTES.md, but a player could feel misled.
    `Costs up to 20.` Both prices hold: the cheap way is safe only while an early → is ignored. So a
    player who stops tapping at a good price can lose it before pressing Space. For 22 of seed 7's
    first aims, a hasty → or ↓ gives the better forecast. This bears on that open question.
+
+## 2027-01-07, at 6953462
+**No bug found.** I looked where the review above didn't: at the picture, long runs, how a run and
+the program end, and the other gaps that README.md and NOTES.md name.
+
+### What I tried
+- Every picture of 585 throws, at 40 by 12, 60 by 20, 70 by 22 and 80 by 24. In 265 of them I tried
+  random leaps, dips and runs. The catcher was always in sight for the last 20 ticks.
+- Eight whole runs by a good player, of about 100 throws and 690 to 835 m. The bird ended each one,
+  and the best score was right. After 1,500 catches, the branch always came to rest within 5 s.
+- The built program: closing its terminal, four signals, SIGSTOP in mid-flight, a terminal that
+  stops reading or gives no size, arrows in application mode, LANG=C, and the least and greatest
+  seeds. P over the summary, and then R. Memory stays level while it idles, and a flight takes the
+  same time at 80 by 24, 400 by 120, 40 by 100 and 400 by 12.
+
+### For the owner to decide
+All three follow the rules in NOTES.md, and I saw each in the built program. The two above are still
+open.
+
+1. **One tick late can turn a free catch into a bad crack.** README.md says only that it "may cost
+   more". On seed 4, press → seven times and wait a second. It says `Free catch.` Throw, and press →
+   just as NOW ends. The catch costs 13, which would break an egg at 87 damage with no `May break`
+   beforehand. I tried every safe first throw of 20 seeds with one key a tick late. Of those 15,206,
+   none was dropped, but 52% cost more than the price, 2% by 10 or more, and the worst by 20. Should
+   the price allow for that tick?
+2. **After I run out of branch, the advice blames the key that I got right.** On seed 7, press Space,
+   → half a second later, and ↓ as soon as it reads NOW. The cues say `→ early` and `↓ good`. The
+   monkey stops at the tip, and the line says `Crack! +46. It fell hard: dip ↓ just as it lands.`
+   With the same ↓, and → at NOW, the catch costs 2. The fall is the larger part of the mismatch, but
+   what I have to change is when I run. Should it say that the branch ran out?
+3. **A bad crack can be drawn as one dot on the egg's rim.** On seed 22, press ↓ six times and Space.
+   The catch costs 21, and the close-up gains one pixel on its bottom edge, as for a crack of 1. It's
+   easy to miss, with color or without. The same keys on seed 7 cost 18, and draw a line across the
+   egg. About one first crack in 50 that costs 10 or more is a single dot. Rule 11 asks only that it
+   shows, but src/portrait.stet says that a worse catch leaves a longer crack. Should that be a rule?
