@@ -13,6 +13,13 @@ fn Monkey.wait(edit self, ticks: Int) -> List<Int> {
   heights
 }
 
+// Returns whether its next step would take it past the tip, if the bough were longer.
+pub fn would_pass_tip(monkey: Monkey) -> Bool {
+  var free = Monkey { ..monkey, bough: Bough { ..monkey.bough, length: monkey.bough.length * 2 } }
+  free.tick()
+  free.x > monkey.bough.tip_x()
+}
+
 test "a monkey's weight bends its bough, which then holds still" {
   var monkey = resting()
   expect monkey.feet().y == 3723

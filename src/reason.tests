@@ -1,25 +1,50 @@
 // Plays catches through the view, and reads the reason for each crack from the bottom line.
+import ./coach { key_for }
+import ./flight { Direction }
+import ./monkey { would_pass_tip }
+import ./players { aim_at }
+import ./rehearsal { Rehearsal }
 import ./screen { Screen, down, left, right }
+import ./status { is_true_of }
+import ./way { best_way }
+
+// What a player could see of a flight.
+data Seen { is_out_of_branch: Bool = false, had_good_dip: Bool = false }
 
 // Throws, presses each key at its tick, and lets the flight end.
-fn Screen.throw_and_press(edit self, keys: [(Int, Str)]) {
+fn Screen.throw_and_press(edit self, keys: [(Int, Str)]) -> Seen {
   @press(" ")
-  var tick = 0
+  var seen = Seen {}, tick = 0
   while @app.relay.egg is :flying(_) {
     for (at, key) in keys {
-      if at == tick { @press(key) }
+      if at != tick { continue }
+      @press(key)
+      seen.had_good_dip = @line(has_coach: true).contains("↓ good")
     }
 
+    if would_pass_tip(@app.relay.troop[@app.relay.player]) { seen.is_out_of_branch = true }
     @app.tick()
+    catcher = @app.relay.troop[@app.relay.player]
+    if catcher.x < catcher.bough.tip_x() { seen.is_out_of_branch = false }
     tick += 1
   }
+
+  seen
+}
+
+// Returns the bottom line as it would be with the coach shown or hidden.
+fn Screen.line(edit self, has_coach: Bool) -> Text {
+  had_coach = replace(edit @app.coach.is_on, has_coach)
+  line = @bottom_line()
+  @app.coach.is_on = had_coach
+  line
 }
 
 // Returns the bottom line after seed 7's first throw.
 fn line_after(keys: [(Int, Str)], has_coach: Bool, size: (Int, Int) = (80, 24)) -> Text {
   var screen = Screen(size, seed: 7)
   if not has_coach { screen.press("c") }
-  screen.throw_and_press(keys)
+  _ = screen.throw_and_press(keys)
   screen.bottom_line()
 }
 
@@ -50,4 +75,68 @@ test "after an early dip or none, I'm told to dip" {
   advice = "It fell hard: dip ↓ just as it lands."
   expect line_after([(38, right), (50, down)], has_coach).contains("Crack! +30. {advice}")
   expect line_after([(38, right)], has_coach).contains("Crack! +10. {advice}")
+}
+
+// From 66 columns up, a forecast leaves room for any reason.
+type Columns = Int where 66 <= it <= 86
+type Lead = Int where 1000 <= it <= 5500
+type RunOffset = Int where -35 <= it <= 6
+type DipOffset = Int where -2 <= it <= 6
+type Tick = Int where 0 <= it <= 90
+type Strays = List<(Tick, Direction)> where it.size <= 3
+
+// The cued keys come this many ticks after their windows open, and stray ones may come at any time.
+data Attempt { is_long: Bool, lead: Lead, run: RunOffset, dip: DipOffset, strays: Strays }
+
+fn Screen.make_attempt(edit self, attempt: Attempt) -> Seen {
+  aim_at(edit @app.relay, places: if attempt.is_long { 2 } else { 1 }, attempt.lead, forward: 16)
+  way = best_way(Rehearsal.of(@app.relay) else panic("the egg is held"))
+  var keys = List<(Int, Str)>()
+  for (tick, arrow) in attempt.strays { keys.push((tick, key_for(arrow))) }
+  if way?.run is some(window) { keys.push((window.opens + attempt.run, right)) }
+  if way?.dip is some(window) { keys.push((window.opens + attempt.dip, down)) }
+  @throw_and_press(keys)
+}
+
+fn Screen.expect_fair_reason(edit self, seen: Seen, is_wide: Bool, has_coach: Bool) {
+  line = @line(has_coach)
+  last = @app.relay.last_catch else panic("the egg was caught")
+  if last.damage == 0 {
+    expect line.trim_suffix("  Arrows aim, Space throws.").ends_with("A gentle catch!")
+  } else if seen.is_out_of_branch {
+    expect line.contains("Crack! +{last.damage}. You ran out of branch.")
+  } else {
+    expect not line.contains("branch") and is_true_of(line, last.egg, last.catcher)
+    fell_hard = line.contains("It fell hard")
+    expect line.contains("dip ↓") == (fell_hard and not seen.had_good_dip)
+    expect line.contains("good dip") == (fell_hard and seen.had_good_dip and is_wide)
+  }
+}
+
+test "in any game, the reason for a crack agrees with the cues and with how my run ended" (
+  seed: Int,
+  columns: Columns,
+  has_coach: Bool,
+  attempts: [Attempt; 4],
+) {
+  set_time_limit(120s)
+  var screen = Screen((columns, 12), seed)
+  if not has_coach { screen.press("c") }
+  for attempt in attempts {
+    before = screen.app
+    seen = screen.make_attempt(attempt)
+    if screen.app.relay.egg is not :held {
+      screen.app = before
+      continue
+    }
+
+    screen.expect_fair_reason(seen, is_wide: columns >= 76, has_coach: true)
+
+    // The reason stays as it is while the catcher slides to a stop, and while I aim with ↓.
+    for _ in 0..10 {
+      screen.expect_fair_reason(seen, is_wide: columns >= 76, has_coach: false)
+      screen.app.steer(:down)
+      screen.app.tick()
+    }
+  }
 }

@@ -112,7 +112,7 @@ type Speed = Int where -8000 <= it <= 8000
 type Ticks = Int where 0 <= it <= 30
 
 // Says whether the words after a crack are true, given how the egg and its catcher were moving.
-fn is_true_of(words: Str, egg: Vector, catcher: Vector) -> Bool {
+pub fn is_true_of(words: Str, egg: Vector, catcher: Vector) -> Bool {
   facts = [
     ("It was going faster", egg.x > catcher.x.abs()),
     ("It flew backward", -egg.x > catcher.x.abs()),
