@@ -38,6 +38,7 @@
     last aiming arrow at ticks 0 to 14 of a hasty throw's flight. A throw is hasty if my last aiming
     press came at most 10 ticks before it.
 15. Any other arrow works at once.
+16. The reason for a crack is true, and never tells me to dip after `↓ good`.
 
 ## Other rules
 - The receiver is the monkey nearest the path, even one who's behind the holder or can't make the
@@ -59,8 +60,14 @@
 - Time runs at half speed while the egg is within 2.5 m of the catcher's hands.
 - The difference in speed is rounded down to a whole millimeter per second. The bottom line shows it
   to 0.1 m/s, and is green just when a catch would be free.
-- After a crack, the bottom line names the larger part of the mismatch, along or up and down, and
-  puts it down to the egg or the catcher, whichever was the faster that way.
+- After a crack, the bottom line gives the first of these reasons that applies, with the coach shown
+  or hidden. A free catch has none.
+  - `You ran out of branch.`, if the tip stopped the catcher's run in this flight, and it has stayed
+    there since. One who steps away and comes back has to be stopped again.
+  - `It fell hard, even with a good dip.`, if the next reason would be `It fell hard` and this
+    flight's ↓ cue was `good`. Under 76 columns, that's `It fell hard.`
+  - The larger part of the mismatch, along or up and down, put down to the egg or the catcher,
+    whichever was the faster that way.
 - The catch that breaks the egg still scores, and its damage counts in full, even past 100.
 - The bird waits for the first throw, then keeps getting faster, and hurries when she's more than
   12 m behind. She's drawn nearer than she is, to stay in sight, and the top line has the true gap.
@@ -105,6 +112,7 @@
 - Beside a forecast, the keys are the first words left out, and then the reason for a crack. The
   last catch's cost always shows, and so does `P is for help` before the first throw.
 - A cue has a dot for every four ticks until its window opens, rounded up, and six at most. Only the
-  first press of its own key changes it, and neither a leftover nor a press in a pause counts.
+  first press of its own key changes it. A leftover doesn't count, and nor does a press in a pause
+  or after the catch.
 - Each key's cue has the same column in every flight, so ↓ alone leaves the place for → blank.
 - From 40 by 12 up, the pause's help leaves the bottom line clear.

@@ -59,7 +59,8 @@ pub fn App.steer(edit self, direction: Direction) {
   // Not even a cue notices a leftover.
   claim if (old @relay).is_leftover(direction) { identical(self, old self) }
 
-  if not @relay.is_leftover(direction) { @coach.note_arrow(direction) }
+  // The last flight's cues still matter while the egg is held, so an aiming press mustn't count.
+  if @relay.egg is :flying(_) and not @relay.is_leftover(direction) { @coach.note_arrow(direction) }
   @relay.steer(direction)
 }
 

@@ -50,6 +50,12 @@ pub fn Coach.advice(edit self, relay: Relay) -> Advice {
   }
 }
 
+// Returns whether the ↓ cue of the latest throw was `good`, even if it was hidden.
+pub fn Coach.had_good_dip(self) -> Bool {
+  window = @way?.dip else return false
+  cue(window, @presses.dip, @ticks) is :good
+}
+
 fn cue(window: Window, first_press: Int?, tick: Int) -> Cue {
   claim (result is :now) == (first_press is none and window.opens <= tick <= window.opens + 4)
 

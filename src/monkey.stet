@@ -41,6 +41,8 @@ pub type Monkey {
   pub readonly speed: Int = 0,
   pub readonly footing: Footing = :perched,
   pub readonly pace: Pace = :still,
+  // Whether the tip of its bough cut its last step short.
+  pub readonly has_hit_tip: Bool = false,
   press_ticks_left: Size = 0,
 }
   claim @bough.root.x <= @x <= @bough.root.x + @bough.length
@@ -110,6 +112,7 @@ fn Monkey.run(edit self) {
   @speed = approach(@speed, @pace.speed, agility)
   wanted = @x + per_tick(@speed)
   @x = wanted.clamp(@bough.root.x, @bough.tip_x())
+  @has_hit_tip = wanted > @x
   if @x != wanted { (@speed, @pace) = (0, :still) }
 }
 

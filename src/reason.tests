@@ -4,7 +4,7 @@ import ./flight { Direction }
 import ./monkey { would_pass_tip }
 import ./players { aim_at }
 import ./rehearsal { Rehearsal }
-import ./screen { Screen, down, left, right }
+import ./screen { Screen, down, left, right, up }
 import ./status { is_true_of }
 import ./way { best_way }
 
@@ -75,6 +75,14 @@ test "after an early dip or none, I'm told to dip" {
   advice = "It fell hard: dip ↓ just as it lands."
   expect line_after([(38, right), (50, down)], has_coach).contains("Crack! +30. {advice}")
   expect line_after([(38, right)], has_coach).contains("Crack! +10. {advice}")
+}
+
+test "a ↓ that aims isn't a good dip, even if the egg was caught before its window closed" {
+  var screen = Screen(seed: 7)
+  _ = screen.throw_and_press([(38, right), (46, up)])
+  for _ in 0..each(0..5) { screen.app.tick() }
+  screen.press(down + "c")
+  expect screen.bottom_line().starts_with(" Crack! +25. It fell hard: dip ↓ just as it lands.")
 }
 
 // From 66 columns up, a forecast leaves room for any reason.

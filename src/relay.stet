@@ -22,8 +22,9 @@ pub type Loss = cracked | dropped | reclaimed
 // A held egg is in the player's hands, and nothing else records a holder, so there can't be two.
 pub type Egg = held | flying(Flight) | lost(Loss, Vector)
 
-// The velocities of the egg and its catcher as they met, and what that cost.
-pub data Catch { egg: Vector, catcher: Vector, damage: Size }
+// The velocities of the egg and its catcher as they met, what that cost, and whether the catcher
+// had run out of branch.
+pub data Catch { egg: Vector, catcher: Vector, damage: Size, was_out_of_branch: Bool = false }
 
 // An arrow that aimed, and the ticks for which the egg has been held and has flown since.
 data AimingPress { arrow: Direction, ticks_held: Size = 0, ticks_flown: Size = 0 }
@@ -43,6 +44,8 @@ pub type Relay {
   pub readonly has_started: Bool = false,
   // Each catch starts with none.
   last_press: AimingPress? = none,
+  // The tip has stopped the catcher's run in the latest flight, and it hasn't moved away since.
+  is_out_of_branch: Bool = false,
   rng: random.Rng,
 }
   claim @player < @troop.size
@@ -224,6 +227,7 @@ pub fn Relay.throw(edit self) {
   @egg = :flying(plan.path[0])
   @player = plan.receiver
   @has_started = true
+  @is_out_of_branch = false
 }
 
 // Says what has to be true once the egg has flown this far, given the damage and score before.
@@ -307,7 +311,10 @@ fn Relay.age_last_press(edit self) {
 fn Relay.fly_to(edit self, flight: Flight) {
   require @egg is :flying(_)
 
-  if @troop[@player].can_reach(flight.position) { return @catch_egg(flight) }
+  catcher = @troop[@player]
+  @is_out_of_branch =
+    catcher.has_hit_tip or (@is_out_of_branch and catcher.x == catcher.bough.tip_x())
+  if catcher.can_reach(flight.position) { return @catch_egg(flight) }
   @egg = if flight.has_landed() { :lost(:dropped, flight.position) } else { :flying(flight) }
 }
 
@@ -321,6 +328,7 @@ fn Relay.catch_egg(edit self, flight: Flight) {
     egg: flight.velocity,
     catcher: catcher.velocity(),
     damage: catch_damage(difference),
+    was_out_of_branch: @is_out_of_branch,
   }
 
   @distance = max(@distance, catcher.x)

@@ -267,6 +267,54 @@ test "a catch costs by how fast the egg moves as a running catcher sees it" {
   expect relay.last_catch == Catch { egg, catcher: catcher.velocity(), damage }
 }
 
+// Throws, gives the catcher one tick after each of these keys, and has the egg fall into its hands.
+fn Relay.is_out_of_branch_after(edit self, keys: [Direction]) -> Bool {
+  @throw()
+  for key in keys {
+    @steer(key)
+    @tick()
+  }
+
+  deliver(edit self, Vector { x: 0, y: -3000 })
+  @last_catch?.was_out_of_branch else panic("the egg was caught")
+}
+
+// Returns a run in which the second monkey is already at the tip of its bough.
+fn with_receiver_at_tip() -> Relay {
+  var relay = Relay.new(1)
+  relay.troop[1].steer(:right)
+  while not relay.troop[1].has_hit_tip { relay.troop[1].tick() }
+  set_aim(edit relay, Aim { forward: 28, upward: 8 })
+  set_hasty_arrow(edit relay, none)
+  relay
+}
+
+test "a catcher is out of branch just if the tip stopped its run, and it has stayed there" {
+  (keys, is_out): (List<Direction>, Bool) = each(
+    ([], false),
+    ([:right], true),
+    ([:right, :up], true),
+    ([:right, :left], false),
+    ([:right, :left, :right, :right, :left], false),  // It steps back, and returns gently.
+    ([:right, :left, :right, :right], true),          // It runs into the tip again.
+  )
+
+  var relay = with_receiver_at_tip()
+  expect relay.is_out_of_branch_after(keys) == is_out and relay.is_holding(1)
+}
+
+test "the trunk's end of a bough isn't its tip" {
+  var relay = Relay.new(1)
+  expect not relay.is_out_of_branch_after([:left]) and relay.is_holding(1)
+}
+
+test "running out of branch in one flight doesn't count in a later one" {
+  var relay = with_receiver_at_tip()
+  expect relay.is_out_of_branch_after([:right])
+  relay.player = 0
+  expect not relay.is_out_of_branch_after([]) and relay.is_holding(1)
+}
+
 test "a catch that's further back doesn't lower the score" {
   var relay = Relay.new(1)
   pass_standing(edit relay)

@@ -7,7 +7,8 @@ import ./screen { Passes, Screen }
 // Takes the egg's velocity as a catcher who's running with it sees it.
 fn verdict_on(x: Int, y: Int, damage: Size) -> Text {
   catcher = Vector { x: 4000, y: 0 }
-  verdict(Catch { egg: catcher.plus(Vector { x, y }), catcher, damage }, is_narrow: false).text
+  last = Catch { egg: catcher.plus(Vector { x, y }), catcher, damage }
+  verdict(last, had_good_dip: false, is_narrow: false).text
 }
 
 test "the verdict names the larger part of the mismatch" {
@@ -251,7 +252,12 @@ test "in any game and on any terminal, no words are cut off, and those that I ne
   expect not text.contains("…")
   for words in needed { expect text.contains(words) }
   if stage is :holding and relay.last_catch is some(last) and last.damage > 0 and not is_crowded {
-    expect is_true_of(text, last.egg, last.catcher)
+    holder = relay.troop[relay.player]
+    if text.contains("You ran out of branch.") {
+      expect holder.x == holder.bough.tip_x() and last.catcher.x == 0
+    } else {
+      expect is_true_of(text, last.egg, last.catcher)
+    }
   }
 }
 
@@ -303,7 +309,7 @@ test "every forecast fits on any terminal, with the words that always show after
 
   price: Size? = each(none, some(0), some(5), some(99), some(120))
   for columns in 40..=110 {
-    words = forecast_runs(relay, price, columns).map(run => run.text).join("")
+    words = forecast_runs(relay, price, had_good_dip: false, columns).map(run => run.text).join("")
     expect words.starts_with("{forecast(price, relay.shell.damage).text}  ")
     expect words.contains(needed) and words.char_count() <= columns
 
