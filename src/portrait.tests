@@ -2,7 +2,7 @@
 import extra/tui { Frame }
 import ./flight { Aim }
 import ./players { pass_standing, set_aim }
-import ./screen { Passes, Screen }
+import ./screen { Passes, Screen, down }
 import ./screenshot { Screenshot, crack_black, shell_shadow, shell_white }
 import ./shell { Shell }
 
@@ -11,8 +11,8 @@ type Columns = Int where 60 <= it <= 250
 type Rows = Int where 20 <= it <= 72
 
 // Expects that the colored close-up has just these cracks, and that the plain one has gaps just
-// there. Returns how many gaps it has.
-fn expect_cracks(colored: Screenshot, plain: Screenshot, cracks: [Crack]) -> Size {
+// there. Returns the gaps.
+fn expect_cracks(colored: Screenshot, plain: Screenshot, cracks: [Crack]) -> List<(Int, Int)> {
   egg = intact_pixels([])
   corners = colored.pixels_where((left, bottom) => {
     egg.all(
@@ -36,13 +36,69 @@ fn expect_cracks(colored: Screenshot, plain: Screenshot, cracks: [Crack]) -> Siz
     }
   }
 
-  dark.size
+  dark
+}
+
+fn Screen.crack_dots(edit self) -> List<(Int, Int)> {
+  (colored, plain) = (Screenshot(@render()), Screenshot(@render(has_color: false)))
+  expect_cracks(colored, plain, @app.relay.shell.cracks)
 }
 
 fn Screen.expect_true_close_up(edit self) {
-  (colored, plain) = (Screenshot(@render()), Screenshot(@render(has_color: false)))
-  cracks = @app.relay.shell.cracks
-  expect expect_cracks(colored, plain, cracks) >= cracks.size
+  expect @crack_dots().size >= @app.relay.shell.cracks.size
+}
+
+// Returns the dots that can be reached from `start`, through sides or corners.
+fn joined_to(start: (Int, Int), dots: [(Int, Int)]) -> List<(Int, Int)> {
+  var reached: List<(Int, Int)> = [start], at = 0
+  while at < reached.size {
+    (x, y) = reached[at]
+    for dot in dots {
+      if (dot.0 - x).abs() <= 1 and (dot.1 - y).abs() <= 1 { reached.push_unique(dot) }
+    }
+
+    at += 1
+  }
+
+  reached
+}
+
+fn is_inside_rim(dot: (Int, Int)) -> Bool {
+  [(-1, 0), (1, 0), (0, -1), (0, 1)].all(((x, y)) => is_on_shell(dot.0 + x, dot.1 + y))
+}
+
+fn is_clear_crack(dots: [(Int, Int)]) -> Bool {
+  dots.any(dot => is_inside_rim(dot)) and joined_to(dots[0], dots).size == dots.size
+}
+
+// Throws and stands still, and returns what the catch cost.
+fn Screen.throw_and_stand(edit self) -> Int {
+  before = @app.relay.shell.damage
+  @press(" ")
+  while @app.relay.egg is :flying(_) { @app.tick() }
+  @app.relay.shell.damage - before
+}
+
+test "a bad catch leaves a long crack, which is joined up and isn't just on the rim" {
+  (seed, cost, length) = each((22, 21, 7), (37, 16, 6), (7, 18, 6))
+  var screen = Screen(seed: seed)
+  screen.press(down.repeat(6))
+  expect screen.throw_and_stand() == cost
+  dots = screen.crack_dots()
+  expect dots.size == length and is_clear_crack(dots)
+}
+
+test "each catch adds its own dots, and leaves the earlier ones where they were" {
+  var screen = Screen(seed: 22), earlier = List<(Int, Int)>()
+  screen.press(down.repeat(6))
+  for (cost, total) in [(21, 7), (17, 13), (19, 20), (22, 28)] {
+    expect screen.throw_and_stand() == cost
+    dots = screen.crack_dots()
+    expect dots.size == total and earlier.all(dot => dots.has(dot))
+    expect is_clear_crack(dots.filter(dot => not earlier.has(dot)))
+    earlier = dots
+    for _ in 0..60 { screen.app.tick() }
+  }
 }
 
 test "in any game, the close-up shows every crack and no other gap, with color or without" (
