@@ -45,6 +45,11 @@ fn is_on_shell(x: Int, y: Int) -> Bool {
 
 // A crack's shape depends only on it and on earlier ones, so old cracks stay where they are.
 fn cracked_pixels(cracks: [Crack]) -> List<(Int, Int)> {
+  // Each crack has a pixel for every 3 points, rounded up, until all 120 of the shell's are gone.
+  claim result.size == min(cracks.sum(crack => (crack.damage + 2) / 3), 120)
+  claim every pixel in result { is_on_shell(pixel.0, pixel.1) }
+  claim every pixel in result { result.count(other => other == pixel) == 1 }
+
   var pixels = List<(Int, Int)>()
   for crack in cracks {
     var rng = random.new(crack.distance)

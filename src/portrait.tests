@@ -45,7 +45,8 @@ fn Screen.crack_dots(edit self) -> List<(Int, Int)> {
 }
 
 fn Screen.expect_true_close_up(edit self) {
-  expect @crack_dots().size >= @app.relay.shell.cracks.size
+  length = @app.relay.shell.cracks.sum(crack => (crack.damage + 2) / 3)
+  expect @crack_dots().size == min(length, 120)
 }
 
 // Returns the dots that can be reached from `start`, through sides or corners.
@@ -98,6 +99,34 @@ test "each catch adds its own dots, and leaves the earlier ones where they were"
     expect is_clear_crack(dots.filter(dot => not earlier.has(dot)))
     earlier = dots
     for _ in 0..60 { screen.app.tick() }
+  }
+}
+
+type Cost = Int where 1 <= it <= 150
+type Catches = List<(u16, Cost)> where it.size <= 6
+type Chips = Int where 0 <= it <= 99
+
+// A run's small cracks can leave the shell in pieces, and then the large ones have to find room.
+test "any crack has its own dots, which are joined up and off the rim if there's room" (
+  start: Int,
+  chips: Chips,
+  catches: Catches,
+) {
+  set_time_limit(120s)
+  var cracks = List.filled_by(each(0, chips), at => Crack { distance: start +% at, damage: 1 })
+  for (distance, damage) in catches { cracks.push(Crack { distance, damage }) }
+
+  var earlier = List<(Int, Int)>()
+  for at, crack in cracks {
+    (intact, all) = (intact_pixels(earlier), cracked_pixels(cracks[..=at]))
+    dots = all.strip_prefix(earlier) else panic("an earlier crack moved")
+    length = min((crack.damage + 2) / 3, intact.size)
+    expect dots.size == length and Set.of(dots).size == length and dots.all(dot => intact.has(dot))
+    if not is_clear_crack(dots) {
+      expect not intact.any(dot => is_inside_rim(dot) and joined_to(dot, intact).size >= length)
+    }
+
+    earlier = all
   }
 }
 

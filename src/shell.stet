@@ -9,7 +9,7 @@ const speed_per_point = 150
 pub const breaking_damage = 100
 
 // One clumsy catch, and how far from the start it happened.
-pub data Crack { distance: Int, damage: Int }
+pub data Crack { distance: Int, damage: Size }
 
 pub type Shell { pub readonly damage: Size = 0, pub readonly cracks: List<Crack> = [] }
   // The cracks account for all of the damage.
