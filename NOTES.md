@@ -28,7 +28,8 @@
 10. Whenever a flying egg is above the picture, I'm shown where it is, with color or without, on any
     terminal from 40 by 12 up. That mark shows at no other time.
 11. The close-up shows every crack, and nothing that looks like a crack and isn't one, with color or
-    without.
+    without. It has one dot of crack for every 3 points of each catch, rounded up, until no shell is
+    left.
 12. If I press each cued key once while it reads NOW, and no other arrow, I catch the egg, and it
     costs no more than the coach's price at the throw. An arrow counts at the tick when it's
     handled, so one that arrives just as NOW ends is late.
@@ -94,6 +95,10 @@
 - The pause's help may cover the pointer or either mark. Nothing can be thrown until it's closed.
 - The close-up of the egg is left out on a terminal under 60 by 20. It steps to the left of a
   receiver who's in view and near its corner.
+- A crack's dots are all on the shell, none is shared with an earlier crack, and none ever moves.
+- A crack is joined up, at sides or corners, and isn't wholly on the rim, if there's room, as there
+  always is for the first. A dot is on the rim if one of its four sides is off the shell. If there's
+  room only on the rim, the crack is joined up there, and if there's none, it comes in pieces.
 - Without color, the close-up is solid and has no shading, with gaps just where the colored one has
   cracks. It has a blank border, so that nothing behind it runs into its shape.
 - The pause's help, and a summary with a long list of cracks, may cover part of the close-up.

@@ -185,3 +185,11 @@ test "without color, each catch that costs 1 point adds a gap, and a free one ad
     expect count_filled(shell) == filled
   }
 }
+
+test "the last crack takes what's left of the shell, and no more" {
+  (cost, left) = each((60, 1), (61, 0), (150, 0))
+  var shell = Shell.new()
+  for distance in 0..99 { shell.absorb_catch(2001, distance) }
+  shell.absorb_catch(2000 + 150 * cost, distance: 99)
+  expect count_filled(shell) == left
+}
