@@ -155,6 +155,41 @@ test "the coach plans around an arrow that a hasty throw would ignore" {
   expect player.cues_at(11) == cues
 }
 
+test "a hasty forecast doesn't offer a price that's only safe while an arrow is ignored" {
+  var player = Player(each(true, false))
+  player.press(down.repeat(10) + right.repeat(7))
+  for _ in 0..=11 {
+    expect player.line().starts_with(" Costs up to 20.")
+    player.hesitate(1)
+  }
+}
+
+test "a hasty throw at that price has its cues, and can still be a free catch" {
+  var player = Player(true)
+  player.press("{down.repeat(10)}{right.repeat(7)} ")
+  var obedient = copy player
+  for tick in 19..=25 {
+    expect (player.cues_at(tick) == "→ NOW ↓ NOW") == (20 <= tick <= 24)
+  }
+
+  obedient.press_at(22, right + down)
+  expect obedient.finish() is some((0, _))
+}
+
+test "a hasty forecast may be worse, and gets better 11 ticks after the last tap" {
+  (seed, keys, hasty, settled) =
+    each((4, right.repeat(5) + down.repeat(3) + left + right, 17, 15), (7, right.repeat(6), 9, 8))
+
+  var screen = Screen(seed: seed)
+  screen.press(keys)
+  for _ in 0..=10 {
+    expect screen.bottom_line().starts_with(" Costs up to {hasty}.")
+    screen.app.tick()
+  }
+
+  expect screen.bottom_line().starts_with(" Costs up to {settled}.")
+}
+
 // The slow model follows the ticket's own words. It keeps each aiming press, with its tick.
 type Model { now: Int = 0, aiming_presses: List<(Direction, Int)> = [], thrown_at: Int? = none }
 
