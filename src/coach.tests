@@ -1,7 +1,7 @@
 import ./flight { Aim }
 import ./players { set_aim }
 import ./rehearsal { Game, play_for_real }
-import ./relay { send_fast_bird }
+import ./relay { send_fast_bird, set_hasty_arrow }
 import ./screen { Columns, Screen, down, left, right, up }
 
 // Seed 7, at 80 by 24 in color and at 40 by 12 without.
@@ -286,6 +286,36 @@ test "after a hasty throw too, each key at NOW catches the egg for no more than 
   price = forecast else return
   delay: Delay = each(0, 4)
   expect screen.obey_cues([delay, delay]) is some(cost) and cost <= price
+}
+
+fn price_of(relay: Relay, hasty_arrow: Direction?) -> Size? {
+  var coach = Coach.new(), thrower = copy relay
+  set_hasty_arrow(edit thrower, hasty_arrow)
+  :forecast(price) = coach.advice(thrower) else panic("the egg is held")
+  price
+}
+
+fn expect_no_lure(relay: Relay) {
+  settled = price_of(relay, none)
+  for arrow in Direction.all {
+    hasty = price_of(relay, arrow) else continue
+    expect settled is some(price) and price <= hasty
+  }
+}
+
+test "in any game, a hasty forecast is never better than if the throw weren't hasty" (game: Game) {
+  expect_no_lure(game.screen().app.relay)
+}
+
+// Leftovers matter most to fast, flat throws, which are caught soon after tick 15.
+test "no fast, flat throw has a better forecast for being hasty" (seed: Int) {
+  var relay = Relay.new(seed)
+  for forward in 20..=28 {
+    for upward in -4..=12 {
+      set_aim(edit relay, Aim { forward, upward })
+      expect_no_lure(relay)
+    }
+  }
 }
 
 test "in the real game, keys up to five ticks outside their windows still catch the egg" (

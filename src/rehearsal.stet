@@ -38,6 +38,9 @@ pub fn Rehearsal.of(relay: Relay) -> Rehearsal? {
   Rehearsal { path: plan.path, catcher, run_from, dip_from }
 }
 
+// Returns the same throw as if it weren't hasty. Only the claims and the tests use it.
+pub fn Rehearsal.without_haste(self) -> Rehearsal { Rehearsal { ..self, run_from: 0, dip_from: 0 } }
+
 // Returns none if the ground or the bird gets the egg first. Its steps are in Relay.tick's order.
 pub fn Rehearsal.play(self, presses: Presses) -> Outcome? {
   var catcher = copy @catcher

@@ -60,6 +60,9 @@ spec fn Way.is_safe(self, rehearsal: Rehearsal) -> Bool {
 pub fn best_way(rehearsal: Rehearsal) -> Way? {
   claim if result is some(way) { way.is_safe(rehearsal) }
 
+  // The way and its price would still hold if the throw weren't hasty.
+  claim if result is some(way) { way.is_safe(rehearsal.without_haste()) }
+
   samples = rehearsal.survey(earliest_window, step: window_ticks)
   var search = Search { rehearsal }
   for sample in samples.sorted_by(each => each.damage) {

@@ -69,10 +69,11 @@ fn slow_best_way(rehearsal: Rehearsal) -> Way? {
     for dip in windows { in_order.push((run, dip)) }
   }
 
-  model = Model(rehearsal)
+  (model, with_every_arrow) = (Model(rehearsal), Model(rehearsal.without_haste()))
   var best: Way? = none
   for (run, dip) in in_order {
     price = model.price_if_safe(run, dip) else continue
+    if with_every_arrow.price_if_safe(run, dip) is none { continue }
     if best is some(earlier) and earlier.price <= price { continue }
     best = Way { run, dip, price }
   }
