@@ -1,12 +1,5 @@
 # Notes
 
-## Open questions
-- Should a cued key ever beat the leftover rule? A window can open at tick 10, so a cue could read
-  NOW for an arrow that's being ignored, which would break rule 12. For now the arrow is ignored,
-  and the coach plans around it. So on some aims the forecast is dearer, or has no safe catch, for
-  10 ticks after a tap of → or ↓. The alternative is to let a press through while its cue reads NOW.
-  That keeps the forecast steady, but the coach would then change the run, even while it's hidden.
-
 ## Rules that must always hold
 1. The egg never has two holders, and it changes hands only by a throw and a catch.
 2. When I throw, I at once become the monkey that was highlighted, and that's the one nearest the
@@ -40,6 +33,7 @@
     press came at most 10 ticks before it.
 15. Any other arrow works at once.
 16. The reason for a crack is true, and never tells me to dip after `↓ good`.
+17. A hasty throw's forecast is never better than the same throw's would be if it weren't hasty.
 
 ## Other rules
 - The receiver is the monkey nearest the path, even one who's behind the holder or can't make the
@@ -108,8 +102,8 @@
   caught, and it's still caught with either key or both up to five ticks outside. Its price is the
   most that the catch costs with the keys inside, even if that breaks the egg.
 - A catch on the very tick when the bird arrives is a safe one. It scores, and then the run ends.
-- If a throw made now would be hasty, the coach judges each way with its leftovers ignored. So it
-  never cues a leftover.
+- If a throw made now would be hasty, a way counts only if it's safe both with its leftovers ignored
+  and with every arrow working. The coach never cues a leftover, so a hasty forecast may be worse.
 - The coach picks the cheapest safe way. A tie goes to standing still, then → alone, then ↓ alone,
   then both, and after that to the latest → window, and then the latest ↓ window.
 - The way is fixed at the throw, so it may be one tick newer than the last forecast. It's fixed, and

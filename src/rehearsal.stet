@@ -41,12 +41,33 @@ pub fn Rehearsal.of(relay: Relay) -> Rehearsal? {
 // Returns the same throw as if it weren't hasty. Only the claims and the tests use it.
 pub fn Rehearsal.without_haste(self) -> Rehearsal { Rehearsal { ..self, run_from: 0, dip_from: 0 } }
 
-// Returns none if the ground or the bird gets the egg first. Its steps are in Relay.tick's order.
+// Returns none if the ground or the bird gets the egg first.
 pub fn Rehearsal.play(self, presses: Presses) -> Outcome? {
-  var catcher = copy @catcher
-  for tick, egg in @path[1..] {
-    if presses.run == tick and tick >= @run_from { catcher.steer(:right) }
-    if presses.dip == tick and tick >= @dip_from { catcher.steer(:down) }
+  play_out(@path, @catcher, @without_leftovers(presses))
+}
+
+// Plays the keys both with leftovers ignored and with every arrow working. Returns the earlier
+// catch's ticks and the dearer one's cost, or none unless both are caught.
+pub fn Rehearsal.play_at_worst(self, presses: Presses) -> Outcome? {
+  ignored = try @play(presses)
+  if @without_leftovers(presses) == presses { return ignored }
+  working = try play_out(@path, @catcher, presses)
+  Outcome { ticks: min(ignored.ticks, working.ticks), damage: max(ignored.damage, working.damage) }
+}
+
+fn Rehearsal.without_leftovers(self, presses: Presses) -> Presses {
+  Presses {
+    run: if presses.run is some(tick) and 0 <= tick < @run_from { none } else { presses.run },
+    dip: if presses.dip is some(tick) and 0 <= tick < @dip_from { none } else { presses.dip },
+  }
+}
+
+// Every press works here. The steps are in Relay.tick's order.
+fn play_out(path: [Flight], receiver: Monkey, presses: Presses) -> Outcome? {
+  var catcher = copy receiver
+  for tick, egg in path[1..] {
+    if presses.run == tick { catcher.steer(:right) }
+    if presses.dip == tick { catcher.steer(:down) }
     catcher.tick()
     if damage_if_caught(catcher, egg) is some(damage) { return Outcome { ticks: tick + 1, damage } }
   }

@@ -45,6 +45,12 @@ spec fn is_as_promised(outcome: Outcome?, presses: Presses, price: Int) -> Bool 
     and not (presses.dip is some(dip) and dip >= caught.ticks)
 }
 
+// The promise is kept whether the throw is hasty or not.
+spec fn is_always_as_promised(rehearsal: Rehearsal, presses: Presses, price: Int) -> Bool {
+  is_as_promised(rehearsal.play(presses), presses, price)
+    and is_as_promised(rehearsal.without_haste().play(presses), presses, price)
+}
+
 spec fn Way.is_safe(self, rehearsal: Rehearsal) -> Bool {
   every presses: Presses {
     (not fits(presses, @run, @dip, 0) or is_as_promised(rehearsal.play(presses), presses, @price))
@@ -52,7 +58,8 @@ spec fn Way.is_safe(self, rehearsal: Rehearsal) -> Bool {
   }
 }
 
-// Returns none if no way is safe.
+// Returns none if no way is safe. For a hasty throw, a way has to be safe with every arrow working
+// too, or its price could be gone as soon as the throw stopped being hasty.
 //
 // Playing every way would take many ticks' time. But each window has one multiple of five, so each
 // safe way has a sample in the survey, and costs at least as much. Once a safe way is found, that
@@ -123,8 +130,10 @@ fn presses_near(run: Window?, dip: Window?, slack: Size) -> List<Presses> {
 
 // Ways overlap, so each rehearsal's outcome is kept for the others.
 type Search { rehearsal: Rehearsal, outcomes: Map<Presses, Outcome?> = Map(), best: Way? = none }
-  claim every presses, outcome in @outcomes { outcome == @rehearsal.play(presses) }
-  claim if @best is some(way) { way.is_safe(@rehearsal) }
+  claim every presses, outcome in @outcomes { outcome == @rehearsal.play_at_worst(presses) }
+  claim if @best is some(way) {
+    way.is_safe(@rehearsal) and way.is_safe(@rehearsal.without_haste())
+  }
 
 // Makes this way the best, if it's safe and beats the best so far.
 fn Search.consider(edit self, run: Window?, dip: Window?, least_price: Size) {
@@ -132,7 +141,7 @@ fn Search.consider(edit self, run: Window?, dip: Window?, least_price: Size) {
   if not @is_beaten_by(way) { return }
   inside = presses_near(run, dip, slack: 0)
   for at, presses in inside {
-    invariant every done in inside[..at] { is_as_promised(@rehearsal.play(done), done, way.price) }
+    invariant every done in inside[..at] { is_always_as_promised(@rehearsal, done, way.price) }
 
     damage = @damage_if_in_time(presses) else return
     way.price = max(way.price, damage)
@@ -149,7 +158,7 @@ fn Search.is_beaten_by(self, way: Way) -> Bool {
 
 // Returns none unless the egg is caught, and each key comes while it's still flying.
 fn Search.damage_if_in_time(edit self, presses: Presses) -> Size? {
-  claim if result is some(damage) { is_as_promised(@rehearsal.play(presses), presses, damage) }
+  claim if result is some(damage) { is_always_as_promised(@rehearsal, presses, damage) }
 
   caught = try @outcome(presses)
   if presses.run is some(tick) and tick >= caught.ticks { return none }
@@ -159,7 +168,9 @@ fn Search.damage_if_in_time(edit self, presses: Presses) -> Size? {
 
 fn Search.is_forgiving(edit self, run: Window?, dip: Window?) -> Bool {
   claim every presses: Presses {
-    if result and fits(presses, run, dip, 5) { @rehearsal.play(presses) is not none }
+    if result and fits(presses, run, dip, 5) {
+      @rehearsal.play(presses) is not none and @rehearsal.without_haste().play(presses) is not none
+    }
   }
 
   for presses in presses_near(run, dip, slack: margin) {
@@ -170,10 +181,10 @@ fn Search.is_forgiving(edit self, run: Window?, dip: Window?) -> Bool {
 }
 
 fn Search.outcome(edit self, presses: Presses) -> Outcome? {
-  claim result == @rehearsal.play(presses)
+  claim result == @rehearsal.play_at_worst(presses)
 
   if @outcomes.get(presses) is some(known) { return known }
-  outcome = @rehearsal.play(presses)
+  outcome = @rehearsal.play_at_worst(presses)
   @outcomes[presses] = outcome
   outcome
 }
