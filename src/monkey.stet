@@ -46,6 +46,7 @@ pub type Monkey {
   press_ticks_left: Size = 0,
 }
   claim @bough.root.x <= @x <= @bough.root.x + @bough.length
+  claim if @has_hit_tip { @x == @bough.root.x + @bough.length and @speed == 0 }
 
 // It starts at rest, at the trunk's end of the bough, with all of its length to run along.
 pub fn Monkey.new(take bough: Bough) -> Monkey {

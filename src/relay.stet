@@ -256,6 +256,11 @@ pub fn Relay.tick(edit self) {
     == old @shell.cracks.size + if @shell.damage > old @shell.damage { 1 } else { 0 }
   claim @aim == old @aim
 
+  // A catch is only put down to the branch if the catcher made it at the tip.
+  claim if old @egg is :flying(_) and @egg is :held and @last_catch is some(last) {
+    not last.was_out_of_branch or @troop[@player].x == @troop[@player].bough.tip_x()
+  }
+
   // The last aiming press gets one tick older, until a catch ends it.
   claim if old @last_press is none or (old @egg is :flying(_) and @egg is :held) {
     @last_press is none
