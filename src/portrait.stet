@@ -1,5 +1,4 @@
 // A close-up of the egg, with a crack for each clumsy catch. A worse catch leaves a longer one.
-import arrays
 import random
 import ./picture { Picture }
 import ./shell { Crack }
@@ -138,9 +137,9 @@ fn next_pixel(crack: [Pixel], intact: Set<Pixel>, edit rng: random.Rng) -> Pixel
 }
 
 // Returns the pixels that touch this one, at a side or a corner.
-fn around(pixel: Pixel) -> [Pixel; 8] {
+fn around(pixel: Pixel) -> List<Pixel> {
   offsets: [Pixel; 8] = [(-1, -1), (0, -1), (1, -1), (-1, 0), (1, 0), (-1, 1), (0, 1), (1, 1)]
-  arrays.map(offsets, ((x, y)) => (pixel.0 + x, pixel.1 + y))
+  offsets.map(((x, y)) => (pixel.0 + x, pixel.1 + y))
 }
 
 fn intact_pixels(cracked: [Pixel]) -> List<Pixel> {
