@@ -64,6 +64,8 @@ pub fn nearest_to(path: [Flight], troop: [Monkey], thrower: Size) -> Size {
   var smallest = squared_gap(path, troop[nearest].hands())
   for index, monkey in troop {
     invariant nearest < troop.size and smallest == squared_gap(path, troop[nearest].hands())
+
+    // The prover can find this by itself, but it's why the answer is the nearest.
     invariant every other in 0..index {
       other == thrower or smallest <= squared_gap(path, troop[other].hands())
     }
