@@ -307,14 +307,14 @@ test "in any game, a hasty forecast is never better than if the throw weren't ha
   expect_no_lure(game.screen().app.relay)
 }
 
+type Fast = Int where 20 <= it <= 28
+
 // Leftovers matter most to fast, flat throws, which are caught soon after tick 15.
-test "no fast, flat throw has a better forecast for being hasty" (seed: Int) {
+test "no fast, flat throw has a better forecast for being hasty" (seed: Int, forward: Fast) {
   var relay = Relay.new(seed)
-  for forward in 20..=28 {
-    for upward in -4..=12 {
-      set_aim(edit relay, Aim { forward, upward })
-      expect_no_lure(relay)
-    }
+  for upward in -4..=12 {
+    set_aim(edit relay, Aim { forward, upward })
+    expect_no_lure(relay)
   }
 }
 
