@@ -1,22 +1,14 @@
-import ./players { aim_at }
-
-// Passes to the next monkey, who stands still, and holds the egg for a second.
-fn App.pass(edit self) {
-  aim_at(edit @relay, places: 1, lead: 0, forward: 16)
-  @relay.throw()
-  while @relay.egg is :flying(_) { @tick() }
-  for _ in 0..30 { @tick() }
-}
+import ./players { pass_and_rest }
 
 test "a shorter run leaves the best score alone, and a longer one beats it" {
   var app = App.new(1)
-  for _ in 0..2 { app.pass() }
+  for _ in 0..2 { pass_and_rest(edit app) }
   record = app.relay.distance
   app.restart()
-  app.pass()
+  pass_and_rest(edit app)
   expect 0 < app.relay.distance < record and app.best == record
 
-  for _ in 0..2 { app.pass() }
+  for _ in 0..2 { pass_and_rest(edit app) }
   expect app.relay.distance > record and app.best == app.relay.distance
 }
 
@@ -32,7 +24,7 @@ test "each restart grows a forest that I haven't seen, whatever the seed" {
 
 test "the camera comes to rest on the holder's bough" (seed: Int) {
   var app = App.new(seed)
-  app.pass()
+  pass_and_rest(edit app)
   holder = app.relay.troop[1]
   expect app.relay.is_holding(1)
   expect app.camera.distance(Vector { x: holder.x, y: holder.bough.root.y }) < 20

@@ -2,43 +2,12 @@ import ./flight { Aim }
 import ./players { set_aim }
 import ./rehearsal { Game, play_for_real }
 import ./relay { send_fast_bird, set_hasty_arrow }
-import ./screen { Columns, Screen, down, left, right, up }
-
-// Seed 7, at 80 by 24 in color and at 40 by 12 without.
-pub type Player { pub screen: Screen, has_color: Bool, tick: Int = 0 }
-
-pub fn Player.new(has_color: Bool) -> Player {
-  Player { screen: Screen(if has_color { (80, 24) } else { (40, 12) }, seed: 7), has_color }
-}
-
-pub fn Player.line(edit self) -> Text { @screen.bottom_line(@has_color) }
-
-pub fn Player.press(edit self, keys: Str) { @screen.press(keys) }
-
-// Lets time pass until this tick, and returns the words after the speed gap.
-pub fn Player.cues_at(edit self, tick: Int) -> Text {
-  for _ in @tick..tick { @screen.app.tick() }
-  @tick = tick
-  @line().words().list()[4..].join(" ")
-}
-
-pub fn Player.press_at(edit self, tick: Int, keys: Str) {
-  _ = @cues_at(tick)
-  @press(keys)
-}
-
-// Lets the flight end, and returns the damage and the meters scored, or none for a drop.
-pub fn Player.finish(edit self) -> (Int, Int)? {
-  while @screen.app.relay.egg is :flying(_) { @screen.app.tick() }
-  @tick = 0
-  relay = @screen.app.relay
-  if relay.egg is :lost(:dropped, _) { none } else { (relay.shell.damage, relay.distance / 1000) }
-}
+import ./screen { Columns, Screen, down, left, right, seed_7, up }
 
 test "the first screen has a forecast, and says how to get help" {
-  var player = Player(each(true, false))
-  expect player.line()
-    == if player.has_color {
+  var screen = seed_7(has_color: each(true, false))
+  expect screen.bottom_line()
+    == if screen.has_color {
       " Costs up to 2.  Arrows aim, Space throws.  P is for help."
     } else {
       " Costs up to 2.  P is for help."
@@ -54,15 +23,16 @@ test "the forecast follows my aim, whether or not the receiver is in view" {
     (up.repeat(14), "Costs up to 14."),
   )
 
-  var player = Player(each(true, false))
-  player.press(keys)
-  expect player.line().starts_with(" {words} ") and player.line().contains("P is for help")
+  var screen = seed_7(has_color: each(true, false))
+  screen.press(keys)
+  line = screen.bottom_line()
+  expect line.starts_with(" {words} ") and line.contains("P is for help")
 }
 
 test "the forecast follows the bird, though nothing else has moved" {
-  var player = Player(true)
-  send_fast_bird(edit player.screen.app.relay, gap: 1000)
-  expect player.line().starts_with(" No safe catch. ")
+  var screen = seed_7()
+  send_fast_bird(edit screen.app.relay, gap: 1000)
+  expect screen.bottom_line().starts_with(" No safe catch. ")
 }
 
 pub fn key_for(direction: Direction) -> Str { [left, right, up, down][Int(direction)] }
@@ -74,7 +44,7 @@ test "the forecast is never out of date, as boughs bounce and I aim" (game: Game
   for nudge in nudges {
     match nudge {
       some(direction) => screen.press(key_for(direction))
-      none => screen.app.tick()
+      none => screen.tick()
     }
 
     rehearsal = Rehearsal.of(screen.app.relay) else return
@@ -87,136 +57,131 @@ test "the forecast is never out of date, as boughs bounce and I aim" (game: Game
 }
 
 test "C hides and shows the coach, even in a pause, and R keeps my choice" {
-  var player = Player(each(true, false))
-  coached = player.line()
-  uncoached = if player.has_color {
+  var screen = seed_7(has_color: each(true, false))
+  coached = screen.bottom_line()
+  uncoached = if screen.has_color {
     " Aim just over the gold monkey.  Arrows aim, Space throws.  P is for help."
   } else {
     " Arrows aim, Space throws, P is for help"
   }
 
-  player.press("c")
-  expect player.line() == uncoached
-  player.press("pCp")
-  expect player.line() == coached
-  player.press("cr")
-  expect player.line() == uncoached
-  player.press("cr")
-  expect player.line() != uncoached and player.screen.app.coach.is_on
+  screen.press("c")
+  expect screen.bottom_line() == uncoached
+  screen.press("pCp")
+  expect screen.bottom_line() == coached
+  screen.press("cr")
+  expect screen.bottom_line() == uncoached
+  screen.press("cr")
+  expect screen.bottom_line() != uncoached and screen.app.coach.is_on
 }
 
 test "the cues count down to NOW, and a key that's in time is good" {
-  var player = Player(each(true, false))
-  player.press(" ")
-  expect player.line() == " Speed gap 5.3 m/s   → ••••••  ↓ ••••••"
-  expect player.cues_at(30) == "→ •• ↓ ••••••"
-  expect player.cues_at(31) == "→ •• ↓ ••••••" and player.cues_at(32) == "→ • ↓ ••••••"
-  expect player.cues_at(35) == "→ • ↓ •••••" and player.cues_at(36) == "→ NOW ↓ •••••"
-  player.press_at(38, right)
-  expect player.cues_at(38) == "→ good ↓ •••••"
-  player.press_at(57, down)
-  expect player.cues_at(60) == "→ good ↓ good" and player.finish() == (0, 9)
+  var screen = seed_7(has_color: each(true, false))
+  screen.throw([(38, right), (57, down)])
+  expect screen.bottom_line() == " Speed gap 5.3 m/s   → ••••••  ↓ ••••••"
+  expect screen.cues_at(30) == "→ •• ↓ ••••••"
+  expect screen.cues_at(31) == "→ •• ↓ ••••••" and screen.cues_at(32) == "→ • ↓ ••••••"
+  expect screen.cues_at(35) == "→ • ↓ •••••" and screen.cues_at(36) == "→ NOW ↓ •••••"
+  expect screen.cues_at(38) == "→ good ↓ •••••"
+  expect screen.cues_at(60) == "→ good ↓ good" and screen.land() == (0, 9)
 }
 
 test "keys at the start of their windows cost the whole price" {
-  var player = Player(each(true, false))
-  player.press(" ")
-  player.press_at(36, right)
-  player.press_at(55, down)
-  expect player.finish() == (2, 10)
+  var screen = seed_7(has_color: each(true, false))
+  screen.throw([(36, right), (55, down)])
+  expect screen.land() == (2, 10)
 }
 
 test "a window that passes with no press is late" {
-  var player = Player(each(true, false))
-  player.press(" ")
-  expect player.cues_at(40) == "→ NOW ↓ ••••" and player.cues_at(41) == "→ late ↓ ••••"
-  expect player.cues_at(54) == "→ late ↓ •"
-  for tick in 55..=59 { expect player.cues_at(tick) == "→ late ↓ NOW" }
-  expect player.cues_at(60) == "→ late ↓ late" and player.finish() is none
+  var screen = seed_7(has_color: each(true, false))
+  screen.throw()
+  expect screen.cues_at(40) == "→ NOW ↓ ••••" and screen.cues_at(41) == "→ late ↓ ••••"
+  expect screen.cues_at(54) == "→ late ↓ •"
+  for tick in 55..=59 { expect screen.cues_at(tick) == "→ late ↓ NOW" }
+  expect screen.cues_at(60) == "→ late ↓ late" and screen.land() is none
 }
 
 test "a key that's a tick early is called early, and the egg is still caught" {
-  var player = Player(each(true, false))
-  player.press(" ")
-  player.press_at(35, right)
-  player.press_at(57, down)
-  expect player.cues_at(58) == "→ early ↓ good" and player.finish() is not none
+  var screen = seed_7(has_color: each(true, false))
+  screen.throw([(35, right), (57, down)])
+  expect screen.cues_at(58) == "→ early ↓ good" and screen.land() is not none
 }
 
 test "only a key's first press counts" {
   (first, second, word) = each((35, 38, "early"), (40, 41, "good"), (41, 42, "late"))
-  var player = Player(true)
-  player.press(" ")
-  player.press_at(first, right)
-  player.press_at(second, right)
-  expect player.cues_at(43) == "→ {word} ↓ •••"
+  var screen = seed_7()
+  screen.throw([(first, right), (second, right)])
+  expect screen.cues_at(43) == "→ {word} ↓ •••"
 }
 
 test "no other key changes a cue, and nor does an arrow in a pause" {
-  var player = Player(true)
-  player.press(" ")
-  player.press_at(36, each(left, up, " ", "cc", "p{right}{down}p"))
-  expect player.cues_at(36) == "→ NOW ↓ •••••"
+  var screen = seed_7()
+  screen.throw([(36, each(left, up, " ", "cc", "p{right}{down}p"))])
+  expect screen.cues_at(36) == "→ NOW ↓ •••••"
 }
 
 test "a way with one key has one cue, which the arrows that aimed don't touch" {
-  var player = Player(each(true, false))
-  player.press("{right.repeat(2)}{down.repeat(5)} ")
-  expect player.cues_at(31) == "→ •" and player.cues_at(32) == "→ NOW"
-  player.press_at(34, right)
-  expect player.finish() is some((3, _))
+  var screen = seed_7(has_color: each(true, false))
+  screen.press(right.repeat(2) + down.repeat(5))
+  screen.throw([(34, right)])
+  expect screen.cues_at(31) == "→ •" and screen.cues_at(32) == "→ NOW"
+  expect screen.land() is some((3, _))
 }
 
 test "a way with no keys says to stand still, and the next forecast comes before the crack" {
-  var player = Player(each(true, false))
-  player.press("{down.repeat(6)} ")
-  expect player.line() == " Speed gap 4.5 m/s   Stand still"
-  expect player.finish() == (18, 6)
-  expect player.line().starts_with(" No safe catch.  Crack! +18.")
+  var screen = seed_7(has_color: each(true, false))
+  screen.press(down.repeat(6))
+  screen.throw()
+  expect screen.bottom_line() == " Speed gap 4.5 m/s   Stand still"
+  expect screen.land() == (18, 6)
+  expect screen.bottom_line().starts_with(" No safe catch.  Crack! +18.")
 }
 
 test "with no safe way I can still throw, and the line lists the keys" {
-  var player = Player(each(true, false))
-  player.press("{up.repeat(5)} ")
-  expect player.screen.app.relay.player == 2
-  line = player.line()
-  player.press("c")
-  expect line.contains("→ run") and line == player.line() and player.finish() is none
+  var screen = seed_7(has_color: each(true, false))
+  screen.press(up.repeat(5))
+  screen.throw()
+  expect screen.app.relay.player == 2
+  line = screen.bottom_line()
+  screen.press("c")
+  expect line.contains("→ run") and line == screen.bottom_line() and screen.land() is none
 }
 
 test "both keys may have the same window" {
   (tick, ending) = each((105, (14, 16)), (107, (10, 15)))
-  var player = Player(each(true, false))
-  player.press("{up.repeat(14)} ")
-  expect player.cues_at(104) == "→ • ↓ •" and player.cues_at(105) == "→ NOW ↓ NOW"
-  player.press_at(tick, right + down)
-  expect player.finish() == ending
+  var screen = seed_7(has_color: each(true, false))
+  screen.press(up.repeat(14))
+  screen.throw()
+  expect screen.cues_at(104) == "→ • ↓ •" and screen.cues_at(105) == "→ NOW ↓ NOW"
+  expect screen.fly_to(tick) == tick
+  screen.press(right + down)
+  expect screen.land() == ending
 }
 
 test "a hidden coach follows the flight, and can be shown partway through" {
-  var player = Player(each(true, false))
-  player.press("c ")
-  player.press_at(38, right)
-  expect player.cues_at(50).starts_with("→ run")
-  player.press("c")
-  expect player.cues_at(50) == "→ good ↓ ••"
-  player.press_at(57, down)
-  expect player.finish() == (0, 9)
-  player.press("cr")
-  expect player.line().starts_with(if player.has_color { " Aim just over" } else { " Arrows aim" })
+  var screen = seed_7(has_color: each(true, false))
+  screen.press("c")
+  screen.throw([(38, right), (57, down)])
+  expect screen.cues_at(50).starts_with("→ run")
+  screen.press("c")
+  expect screen.cues_at(50) == "→ good ↓ ••"
+  expect screen.land() == (0, 9)
+  screen.press("cr")
+  words = if screen.has_color { " Aim just over" } else { " Arrows aim" }
+  expect screen.bottom_line().starts_with(words)
 }
 
 test "the cues keep their columns, even as the speed gap passes 10 m/s" {
   (forward, has_run) = each((24, true), (28, false))
-  var player = Player(each(true, false)), gauge_widths = Set<Int>()
-  set_aim(edit player.screen.app.relay, Aim { forward, upward: 28 })
-  player.press(" ")
-  while player.screen.app.relay.egg is :flying(_) {
-    line = player.line()
+  var screen = seed_7(has_color: each(true, false)), gauge_widths = Set<Int>()
+  set_aim(edit screen.app.relay, Aim { forward, upward: 28 })
+  screen.throw()
+  while screen.app.relay.egg is :flying(_) {
+    line = screen.bottom_line()
     expect line.char_list().find('→') == if has_run { some(21) } else { none }
     expect line.char_list().find('↓') == 31
     gauge_widths.add(line.cut_text("m/s").0.size)
-    player.screen.app.tick()
+    screen.tick()
   }
 
   // The harder throw is caught before it's that fast.
@@ -236,7 +201,7 @@ type Delay = Int where 0 <= it <= 4
 fn Screen.obey_cues(edit self, delays: [Delay; 2]) -> Int? {
   before = @app.relay
   var waits: [Int; 2] = [delays[0], delays[1]]
-  @press(" ")
+  @throw()
   while @app.relay.egg is :flying(_) {
     line = @bottom_line()
     for at, (words, key) in [("→ NOW", right), ("↓ NOW", down)] {
@@ -245,7 +210,7 @@ fn Screen.obey_cues(edit self, delays: [Delay; 2]) -> Int? {
       waits[at] -= 1
     }
 
-    @app.tick()
+    @tick()
   }
 
   if @app.relay.last_catch == before.last_catch and @app.relay.egg is not :held { return none }
@@ -338,14 +303,12 @@ test "in the real game, keys up to five ticks outside their windows still catch 
 }
 
 test "a key that arrives just as its window closes is called late, and still catches the egg" {
-  var player = Player(true)
-  player.press(" ")
-  expect player.cues_at(40).starts_with("→ NOW")
-  player.screen.press_with_tick(right)
-  player.tick += 1
-  expect player.cues_at(41).starts_with("→ late")
-  player.press_at(57, down)
-  expect player.finish() is not none
+  var screen = seed_7()
+  screen.throw([(57, down)])
+  expect screen.cues_at(40).starts_with("→ NOW")
+  screen.press_with_tick(right)
+  expect screen.cues_at(41).starts_with("→ late")
+  expect screen.land() is not none
 }
 
 type Ticks = Int where 1 <= it <= 40
@@ -369,7 +332,7 @@ test "the same keys give the same run, with the coach on, off or not there at al
         bare.throw()
       }
       :wait(ticks) => for _ in 0..ticks {
-        screen.app.tick()
+        screen.tick()
         bare.tick()
       }
       :toggle => screen.press("c")

@@ -1,179 +1,174 @@
 // Plays hasty throws through the view, with the keys that a player would press.
-import ./coach { Player, key_for }
+import ./coach { key_for }
 import ./flight { Aim, Direction }
 import ./monkey { Monkey }
-import ./screen { Screen, down, left, right, up }
+import ./screen { Screen, down, left, right, seed_7, up }
 
-fn Player.catcher(self) -> Monkey { @screen.app.relay.troop[@screen.app.relay.player] }
+fn Screen.catcher(self) -> Monkey { @app.relay.troop[@app.relay.player] }
 
-fn Player.hesitate(edit self, ticks: Int) {
-  for _ in 0..ticks { @screen.app.tick() }
+fn Screen.catcher_at(edit self, tick: Int) -> Monkey {
+  expect @fly_to(tick) == tick
+  @catcher()
 }
 
-// Presses the keys that make seed 7's first aim a free catch.
-fn Player.run_and_dip(edit self) {
-  @press_at(38, right)
-  @press_at(57, down)
-}
+// These make seed 7's first aim a free catch.
+const run_and_dip: List<(Int, Str)> = [(38, right), (57, down)]
 
 test "leftovers don't move the catcher, the aim or a cue, and the catch is still free" {
-  var player = Player(each(true, false))
-  player.press("{left}{right} ")
+  var screen = seed_7(has_color: each(true, false))
+  screen.press(left + right)
+  screen.throw(run_and_dip)
   for tick in [0, 7, 14] {
-    _ = player.cues_at(tick)
-    before = player.screen.render().text()
-    player.press(right)
-    expect player.screen.render().text() == before
-    expect player.catcher().pace is :still and player.screen.app.relay.aim == Aim {}
+    expect screen.fly_to(tick) == tick
+    before = screen.render().text()
+    screen.press(right)
+    expect screen.render().text() == before
+    expect screen.catcher().pace is :still and screen.app.relay.aim == Aim {}
   }
 
-  expect player.cues_at(14) == "→ •••••• ↓ ••••••"
-  player.run_and_dip()
-  expect player.cues_at(57) == "→ good ↓ good" and player.finish() == (0, 9)
+  expect screen.cues_at(14) == "→ •••••• ↓ ••••••"
+  expect screen.cues_at(57) == "→ good ↓ good" and screen.land() == (0, 9)
 }
 
 test "from tick 15 the arrow works as usual" {
-  var player = Player(true)
-  player.press("{left}{right} ")
-  player.press_at(15, right)
-  expect player.catcher().pace is :right and player.cues_at(15).starts_with("→ early")
-  player.run_and_dip()
-  expect player.finish() == (39, 11)
+  var screen = seed_7()
+  screen.press(left + right)
+  screen.throw([(15, right)] + run_and_dip)
+  expect screen.catcher_at(15).pace is :right and screen.cues_at(15).starts_with("→ early")
+  expect screen.land() == (39, 11)
 }
 
 test "a throw is hasty 10 ticks after the last aiming press, and not 11" {
   (ticks, ending) = each((10, (0, 9)), (11, (38, 11)))
-  var player = Player(true)
-  player.press(left + right)
-  player.hesitate(ticks)
-  player.press(" ")
-  player.press_at(3, right)
-  player.run_and_dip()
-  expect player.finish() == ending
+  var screen = seed_7()
+  screen.press(left + right)
+  screen.tick(ticks)
+  screen.throw([(3, right)] + run_and_dip)
+  expect screen.land() == ending
 }
 
 test "another arrow works at once, and doesn't end the 15 ticks" {
-  var player = Player(true)
-  player.press("{down}{up} ")
-  player.press_at(3, each(up + down, down + up))
-  expect player.catcher().is_pressing() and player.catcher().footing is :perched
-  expect player.cues_at(3).ends_with("↓ early")
-  player.press_at(5, up)
-  expect player.catcher().footing is :perched
+  var screen = seed_7()
+  screen.press(down + up)
+  screen.throw([(3, each(up + down, down + up)), (5, up)])
+  expect screen.catcher_at(3).is_pressing() and screen.catcher().footing is :perched
+  expect screen.cues_at(3).ends_with("↓ early")
+  expect screen.catcher_at(5).footing is :perched
 }
 
 test "a leftover dip doesn't spoil a catch that's made standing still" {
-  var player = Player(true)
-  player.press("{down.repeat(6)} ")
-  player.press_at(14, down)
-  expect not player.catcher().is_pressing() and player.finish() == (18, 6)
+  var screen = seed_7()
+  screen.press(down.repeat(6))
+  screen.throw([(14, down)])
+  expect not screen.catcher_at(14).is_pressing() and screen.land() == (18, 6)
 }
 
 test "a press at the aim's limit is an aiming press too" {
   has_last_tap = each(true, false)
-  var player = Player(true)
-  player.press(up.repeat(14))
-  player.hesitate(30)
-  if has_last_tap { player.press(up) }
-  player.press(" ")
-  player.press_at(2, up)
-  expect (player.catcher().footing is :perched) == has_last_tap
+  var screen = seed_7()
+  screen.press(up.repeat(14))
+  screen.tick(30)
+  if has_last_tap { screen.press(up) }
+  screen.throw([(2, up)])
+  expect (screen.catcher_at(2).footing is :perched) == has_last_tap
 }
 
 test "a pause before the throw has no ticks, and no aiming presses" {
-  var player = Player(true)
-  player.press("{left}{right}p")
-  player.screen.wait(2s)
-  player.press("{up}p ")
-  player.press_at(3, right)
-  player.run_and_dip()
-  expect player.finish() == (0, 9)
+  var screen = seed_7()
+  screen.press("{left}{right}p")
+  screen.wait(2s)
+  screen.press("{up}p")
+  screen.throw([(3, right)] + run_and_dip)
+  expect screen.land() == (0, 9)
 }
 
 test "neither a pause in the flight nor another Space changes the 15 ticks" {
   (tick, pace) = each((14, "still"), (15, "right"))
-  var player = Player(true)
-  player.press("{left}{right} ")
-  player.press_at(7, " p")
-  player.screen.wait(2s)
-  player.press("p")
-  player.press_at(tick, right)
-  expect player.catcher().pace.name == pace
+  var screen = seed_7()
+  screen.press(left + right)
+  screen.throw([(7, " p"), (tick, right)])
+  screen.tick(7)
+  screen.wait(2s)
+  screen.press("p")
+  expect screen.catcher_at(tick).pace.name == pace
 }
 
 // Carries the egg near enough to the third monkey for a hasty throw that's caught before tick 15.
-fn Player.pass_quickly(edit self) {
-  @press(" ")
-  @press_at(36, right)
-  @press_at(55, down)
-  _ = @finish()
-  @hesitate(30)
-  @press("{right.repeat(12)}{down.repeat(8)} ")
-  _ = @cues_at(13)
-  expect @screen.app.relay.is_holding(2)
-  _ = @finish()
+fn Screen.pass_quickly(edit self) {
+  @throw([(36, right), (55, down)])
+  _ = @land()
+  @tick(30)
+  @press(right.repeat(12) + down.repeat(8))
+  @throw()
+  @tick(13)
+  expect @app.relay.is_holding(2)
 }
 
 test "if the egg is caught before tick 15, the arrow aims again at once" {
-  var player = Player(true)
-  player.pass_quickly()
-  player.press(down)
-  expect player.screen.app.relay.aim == Aim { forward: 28, upward: 5 }
+  var screen = seed_7()
+  screen.pass_quickly()
+  screen.press(down)
+  expect screen.app.relay.aim == Aim { forward: 28, upward: 5 }
 }
 
 test "each catch starts with no aiming press" {
-  var player = Player(true)
-  player.pass_quickly()
-  player.press(" {down}")
-  expect player.screen.app.relay.egg is :flying(_) and player.catcher().is_pressing()
+  var screen = seed_7()
+  screen.pass_quickly()
+  screen.press(" {down}")
+  expect screen.app.relay.egg is :flying(_) and screen.catcher().is_pressing()
 }
 
 test "a new run starts with no aiming press" {
-  var player = Player(true)
-  player.press("{up}r ")
-  player.press_at(2, up)
-  expect player.catcher().footing is :airborne(_, _)
+  var screen = seed_7()
+  screen.press("{up}r")
+  screen.throw([(2, up)])
+  expect screen.catcher_at(2).footing is :airborne(_, _)
 }
 
 test "a leftover that arrives just as tick 15 is due counts at tick 15" {
-  var player = Player(true)
-  player.press("{left}{right} ")
-  _ = player.cues_at(14)
-  player.screen.press_with_tick(right)
-  expect player.catcher().pace is :right
+  var screen = seed_7()
+  screen.press(left + right)
+  screen.throw()
+  expect screen.fly_to(14) == 14
+  screen.press_with_tick(right)
+  expect screen.catcher().pace is :right
 }
 
 test "the coach plans around an arrow that a hasty throw would ignore" {
   (ticks, forecast, cues) =
     each((10, " Costs up to 4.", "→ •••••• ↓ ••••••"), (11, " Costs up to 3.", "→ •••••• ↓ NOW"))
 
-  var player = Player(true)
-  player.press("{left}{left}{up}{down}")
-  player.hesitate(ticks)
-  expect player.line().starts_with(forecast)
-  player.press(" ")
-  expect player.cues_at(11) == cues
+  var screen = seed_7()
+  screen.press("{left}{left}{up}{down}")
+  screen.tick(ticks)
+  expect screen.bottom_line().starts_with(forecast)
+  screen.throw()
+  expect screen.cues_at(11) == cues
 }
 
 test "a hasty forecast doesn't offer a price that's only safe while an arrow is ignored" {
-  var player = Player(each(true, false))
-  player.press(down.repeat(10) + right.repeat(7))
+  var screen = seed_7(has_color: each(true, false))
+  screen.press(down.repeat(10) + right.repeat(7))
   for _ in 0..=11 {
-    expect player.line().starts_with(" Costs up to 20.")
-    player.hesitate(1)
+    expect screen.bottom_line().starts_with(" Costs up to 20.")
+    screen.tick()
   }
 }
 
 test "a hasty throw at that price has its cues, and can still be a free catch" {
-  var player = Player(true)
-  player.press("{down.repeat(10)}{right.repeat(7)} ")
-  var obedient = copy player
-  for tick in 19..=25 {
-    expect (player.cues_at(tick) == "→ NOW ↓ NOW") == (20 <= tick <= 24)
+  var screen = seed_7()
+  screen.press(down.repeat(10) + right.repeat(7))
+  var obedient = copy screen
+  screen.throw()
+  for tick in 19..=24 {
+    expect (screen.cues_at(tick) == "→ NOW ↓ NOW") == (tick >= 20)
   }
 
-  obedient.press_at(22, right + down)
-  expect obedient.finish() is some((0, _))
+  screen.tick()
+  expect not screen.shows("NOW")
+
+  obedient.throw([(22, right + down)])
+  expect obedient.land() is some((0, _))
 }
 
 test "a hasty forecast may be worse, and gets better 11 ticks after the last tap" {
@@ -184,7 +179,7 @@ test "a hasty forecast may be worse, and gets better 11 ticks after the last tap
   screen.press(keys)
   for _ in 0..=10 {
     expect screen.bottom_line().starts_with(" Costs up to {hasty}.")
-    screen.app.tick()
+    screen.tick()
   }
 
   expect screen.bottom_line().starts_with(" Costs up to {settled}.")
@@ -227,8 +222,8 @@ fn Twins.throw(edit self) {
 }
 
 fn Twins.tick(edit self) {
-  @all_keys.app.tick()
-  @no_leftovers.app.tick()
+  @all_keys.tick()
+  @no_leftovers.tick()
   @model.now += 1
   if @model.thrown_at is not none and @all_keys.app.relay.egg is not :flying(_) {
     @model = Model {}

@@ -1,4 +1,5 @@
 // Players for the tests. They use only the game's keys, and only what its screen shows.
+import ./app { App }
 import ./flight { Aim, Flight }
 import ./motion { Vector, ticks_per_second }
 import ./relay { Relay }
@@ -52,6 +53,14 @@ pub fn throw_and_catch(edit relay: Relay, technique: Technique) {
 pub fn pass_standing(edit relay: Relay) {
   aim_at(edit relay, places: 1, lead: 0, forward: 16)
   throw_and_catch(edit relay, :stand)
+}
+
+// Passes to the next monkey, who stands still, and gives the camera a second to follow.
+pub fn pass_and_rest(edit app: App) {
+  aim_at(edit app.relay, places: 1, lead: 0, forward: 16)
+  app.relay.throw()
+  while app.relay.egg is :flying(_) { app.tick() }
+  for _ in 0..ticks_per_second { app.tick() }
 }
 
 pub fn pass_running(edit relay: Relay) {

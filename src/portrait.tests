@@ -40,7 +40,7 @@ fn expect_cracks(colored: Screenshot, plain: Screenshot, cracks: [Crack]) -> Lis
 }
 
 fn Screen.crack_dots(edit self) -> List<(Int, Int)> {
-  (colored, plain) = (Screenshot(@render()), Screenshot(@render(has_color: false)))
+  (colored, plain) = (Screenshot(@render()), Screenshot(@render_without_color()))
   expect_cracks(colored, plain, @app.relay.shell.cracks)
 }
 
@@ -72,19 +72,12 @@ fn is_clear_crack(dots: [(Int, Int)]) -> Bool {
   dots.any(dot => is_inside_rim(dot)) and joined_to(dots[0], dots).size == dots.size
 }
 
-// Throws and stands still, and returns what the catch cost.
-fn Screen.throw_and_stand(edit self) -> Int {
-  before = @app.relay.shell.damage
-  @press(" ")
-  while @app.relay.egg is :flying(_) { @app.tick() }
-  @app.relay.shell.damage - before
-}
-
 test "a bad catch leaves a long crack, which is joined up and isn't just on the rim" {
   (seed, cost, length) = each((22, 21, 7), (37, 16, 6), (7, 18, 6))
   var screen = Screen(seed: seed)
   screen.press(down.repeat(6))
-  expect screen.throw_and_stand() == cost
+  screen.throw()
+  expect screen.land() is some((damage, _)) and damage == cost
   dots = screen.crack_dots()
   expect dots.size == length and is_clear_crack(dots)
 }
@@ -93,12 +86,14 @@ test "each catch adds its own dots, and leaves the earlier ones where they were"
   var screen = Screen(seed: 22), earlier = List<(Int, Int)>()
   screen.press(down.repeat(6))
   for (cost, total) in [(21, 7), (17, 13), (19, 20), (22, 28)] {
-    expect screen.throw_and_stand() == cost
+    before = screen.app.relay.shell.damage
+    screen.throw()
+    expect screen.land() is some((damage, _)) and damage == before + cost
     dots = screen.crack_dots()
     expect dots.size == total and earlier.all(dot => dots.has(dot))
     expect is_clear_crack(dots.filter(dot => not earlier.has(dot)))
     earlier = dots
-    for _ in 0..60 { screen.app.tick() }
+    screen.tick(60)
   }
 }
 
@@ -158,7 +153,7 @@ test "the path, boughs and monkeys pass behind the close-up without changing it"
   screen.press(" ")
   while screen.app.relay.egg is :flying(_) {
     screen.expect_true_close_up()
-    screen.app.tick()
+    screen.tick()
   }
 }
 

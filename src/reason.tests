@@ -8,43 +8,12 @@ import ./screen { Screen, down, left, right, up }
 import ./status { is_true_of }
 import ./way { best_way }
 
-// What a player could see of a flight.
-data Seen { is_out_of_branch: Bool = false, had_good_dip: Bool = false }
-
-// Throws, presses each key at its tick, and lets the flight end.
-fn Screen.throw_and_press(edit self, keys: [(Int, Str)]) -> Seen {
-  @press(" ")
-  var seen = Seen {}, tick = 0
-  while @app.relay.egg is :flying(_) {
-    for (at, key) in keys {
-      if at != tick { continue }
-      @press(key)
-      seen.had_good_dip = @line(has_coach: true).contains("↓ good")
-    }
-
-    if would_pass_tip(@app.relay.troop[@app.relay.player]) { seen.is_out_of_branch = true }
-    @app.tick()
-    catcher = @app.relay.troop[@app.relay.player]
-    if catcher.x < catcher.bough.tip_x() { seen.is_out_of_branch = false }
-    tick += 1
-  }
-
-  seen
-}
-
-// Returns the bottom line as it would be with the coach shown or hidden.
-fn Screen.line(edit self, has_coach: Bool) -> Text {
-  had_coach = replace(edit @app.coach.is_on, has_coach)
-  line = @bottom_line()
-  @app.coach.is_on = had_coach
-  line
-}
-
 // Returns the bottom line after seed 7's first throw.
 fn line_after(keys: [(Int, Str)], has_coach: Bool, size: (Int, Int) = (80, 24)) -> Text {
   var screen = Screen(size, seed: 7)
   if not has_coach { screen.press("c") }
-  _ = screen.throw_and_press(keys)
+  screen.throw(keys)
+  _ = screen.land()
   screen.bottom_line()
 }
 
@@ -79,10 +48,39 @@ test "after an early dip or none, I'm told to dip" {
 
 test "a ↓ that aims isn't a good dip, even if the egg was caught before its window closed" {
   var screen = Screen(seed: 7)
-  _ = screen.throw_and_press([(38, right), (46, up)])
-  for _ in 0..each(0..5) { screen.app.tick() }
+  screen.throw([(38, right), (46, up)])
+  _ = screen.land()
+  screen.tick(each(0..5))
   screen.press(down + "c")
   expect screen.bottom_line().starts_with(" Crack! +25. It fell hard: dip ↓ just as it lands.")
+}
+
+// Returns the bottom line as it would be with the coach shown or hidden.
+fn Screen.line(edit self, has_coach: Bool) -> Text {
+  had_coach = replace(edit @app.coach.is_on, has_coach)
+  line = @bottom_line()
+  @app.coach.is_on = had_coach
+  line
+}
+
+// What a player could see of a flight.
+data Seen { is_out_of_branch: Bool = false, had_good_dip: Bool = false }
+
+// Lets the flight end. A cue can only turn `good` at a key, so it's read at just those ticks.
+fn Screen.watch_flight(edit self, key_ticks: [Int]) -> Seen {
+  var seen = Seen {}
+  while @flight_tick() is some(tick) {
+    if key_ticks.has(tick) {
+      seen.had_good_dip = @line(has_coach: true).contains("↓ good")
+    }
+
+    if would_pass_tip(@app.relay.troop[@app.relay.player]) { seen.is_out_of_branch = true }
+    @tick()
+    catcher = @app.relay.troop[@app.relay.player]
+    if catcher.x < catcher.bough.tip_x() { seen.is_out_of_branch = false }
+  }
+
+  seen
 }
 
 // From 66 columns up, a forecast leaves room for any reason.
@@ -103,7 +101,8 @@ fn Screen.make_attempt(edit self, attempt: Attempt) -> Seen {
   for (tick, arrow) in attempt.strays { keys.push((tick, key_for(arrow))) }
   if way?.run is some(window) { keys.push((window.opens + attempt.run, right)) }
   if way?.dip is some(window) { keys.push((window.opens + attempt.dip, down)) }
-  @throw_and_press(keys)
+  @throw(keys)
+  @watch_flight(keys.map(((tick, _)) => tick))
 }
 
 fn Screen.expect_fair_reason(edit self, seen: Seen, is_wide: Bool, has_coach: Bool) {
@@ -144,7 +143,7 @@ test "in any game, the reason for a crack agrees with the cues and with how my r
     for _ in 0..10 {
       screen.expect_fair_reason(seen, is_wide: columns >= 76, has_coach: false)
       screen.app.steer(:down)
-      screen.app.tick()
+      screen.tick()
     }
   }
 }

@@ -1,7 +1,7 @@
 // Reads the picture back, and compares it with what happens in the game.
 import ./flight { Aim, Direction }
-import ./players { pass_standing, set_aim, taunt_the_bird }
-import ./screen { Columns, Passes, Rows, Screen, up }
+import ./players { pass_and_rest, set_aim, taunt_the_bird }
+import ./screen { Columns, Passes, Rows, Screen, down, up }
 import ./screenshot { Screenshot, feather, path_dot, shell_shadow, wood }
 
 // A terminal this tall has the ground at the bottom of its picture.
@@ -66,7 +66,7 @@ test "the egg is drawn on the path that I was shown, at every tick of a flight" 
   while screen.app.relay.egg is :flying(_) {
     screen.expect_path(course[tick..])
     screen.expect_egg(course[tick])
-    screen.app.tick()
+    screen.tick()
     tick += 1
   }
 
@@ -78,8 +78,8 @@ test "the path's dots stay still as the egg flies along them" {
   first = Screenshot(screen.render())
   dots = first.pixels_of(path_dot)
   left_edge = screen.pixel_x(first, 0)
-  screen.press(" ")
-  _ = screen.fly(each(1..=5))
+  screen.throw()
+  _ = screen.fly_to(each(1..=5))
 
   // These are past the catcher and its pointer, where nothing covers them before or after.
   shot = Screenshot(screen.render())
@@ -104,30 +104,18 @@ test "in any game, the path is drawn where the egg will go, and the egg is drawn
   course = course_of_throw(screen.app.relay)
   screen.expect_path(course)
 
-  screen.press(" ")
+  screen.throw()
   screen.app.relay.steer(key)
-  flown = screen.fly(ticks)
+  flown = screen.fly_to(ticks)
   screen.expect_path(course[flown..])
   screen.expect_egg(course[flown])
-}
-
-// Lets the egg fly for this many ticks, or until just before its flight ends. Returns how many.
-fn Screen.fly(edit self, ticks: Size) -> Size {
-  for tick in 0..ticks {
-    var next = copy @app
-    next.tick()
-    if next.relay.egg is not :flying(_) { return tick }
-    @app = next
-  }
-
-  ticks
 }
 
 const high_lob = up.repeat(14)
 
 fn Screen.fly_to_the_top(edit self) {
   while @app.relay.egg is :flying(flight) and flight.next().position.y > flight.position.y {
-    @app.tick()
+    @tick()
   }
 }
 
@@ -146,7 +134,7 @@ test "at the top of a high lob, the picture's top row says how high the egg is" 
 // whether it is.
 fn Screen.expect_true_egg_mark(edit self) -> Bool {
   shot = Screenshot(@render())
-  expect Screenshot(@render(has_color: false)).egg_marks() == shot.egg_marks()
+  expect Screenshot(@render_without_color()).egg_marks() == shot.egg_marks()
   relay = @app.relay
   egg = relay.egg_position()
   x = @pixel_x(shot, egg.x)
@@ -175,7 +163,7 @@ fn Screen.count_egg_marks(edit self) -> Size {
   var count = 0
   while @app.relay.egg is :flying(_) {
     if @expect_true_egg_mark() { count += 1 }
-    @app.tick()
+    @tick()
   }
 
   expect not @expect_true_egg_mark()
@@ -192,10 +180,11 @@ test "every picture of a high lob has some of the egg or its whole mark, and nev
 test "a zoomed picture has the mark too, but not while a sliver of the egg shows" {
   // The last two have a top row of pixels that's cut short.
   var screen = Screen(each((161, 47), (241, 69), (241, 70)), seed: 7)
-  screen.press("{high_lob} ")
-  _ = screen.fly(40)
+  screen.press(high_lob)
+  screen.throw()
+  _ = screen.fly_to(40)
   marks = List.filled_by(20, _ => {
-    screen.app.tick()
+    screen.tick()
     screen.expect_true_egg_mark()
   })
 
@@ -213,11 +202,8 @@ test "an egg that stays in the picture is never marked" {
 test "the mark says 0 m to a catcher who has leapt higher than the egg" {
   var screen = Screen((40, 12), seed: 4)
   set_aim(edit screen.app.relay, Aim { forward: 8, upward: 22 })
-  screen.press(" ")
-  screen.app.relay.steer(:down)
-  _ = screen.fly(24)
-  screen.app.relay.steer(:up)
-  _ = screen.fly(24)
+  screen.throw([(0, down), (24, up)])
+  _ = screen.fly_to(48)
   relay = screen.app.relay
   expect relay.egg_position().y < relay.troop[relay.player].hands().y
   expect screen.shows("▲ 0 m")
@@ -227,10 +213,10 @@ test "the mark goes when the bird takes the egg above the picture" {
   var screen = Screen((100, 12))
   taunt_the_bird(edit screen.app.relay)
   set_aim(edit screen.app.relay, Aim { forward: 4, upward: 28 })
-  screen.press(" ")
-  _ = screen.fly(200)
+  screen.throw()
+  _ = screen.fly_to(200)
   expect screen.expect_true_egg_mark()
-  screen.app.tick()
+  screen.tick()
   expect screen.shows("Mother has her egg back") and not screen.shows("▲")
   expect Screenshot(screen.render()).pixels_of(shell_shadow) == []
 }
@@ -261,7 +247,7 @@ fn Screen.sample_egg_marks(edit self, aim: Aim, keys: [Direction], ticks: Ticks)
   @press(" ")
   for key in keys {
     @app.relay.steer(key)
-    for _ in 0..10 + ticks / 3 { @app.tick() }
+    @tick(10 + ticks / 3)
     _ = @expect_true_egg_mark()
   }
 }
@@ -271,8 +257,8 @@ test "a short terminal shows a band of what a tall one does" {
   (rows, seed, is_thrown) = (each(12, 16, 23), each(1, 4), each(false, true))
   var short = Screen((59, rows), seed), tall = Screen((59, 24), seed)
   if is_thrown {
-    short.press(" ")
-    _ = short.fly(10)
+    short.throw()
+    _ = short.fly_to(10)
   }
 
   tall.app = short.app
@@ -292,7 +278,7 @@ test "the catcher is gold, and is drawn where it is, for as long as the egg flie
     highlight = shot.pixels_of(screenshot.gold)
     expect highlight.all(dot => x - 7 <= dot.0 <= x + 2 and y <= dot.1 <= y + 6)
     expect highlight.any(dot => dot.1 == y) and shot.pointers() == []
-    screen.app.tick()
+    screen.tick()
   }
 }
 
@@ -305,8 +291,8 @@ test "in any game, the gold stays on the monkey that I became" (
   var screen = Screen((160, 24), seed)
   for pass in passes { screen.play(pass) }
   set_aim(edit screen.app.relay, aim)
-  screen.press(" ")
-  _ = screen.fly(ticks)
+  screen.throw()
+  _ = screen.fly_to(ticks)
   shot = Screenshot(screen.render())
   x = screen.pixel_x(shot, screen.app.relay.troop[screen.app.relay.player].x)
   highlight = shot.pixels_of(screenshot.gold)
@@ -322,7 +308,7 @@ test "a bough dips and springs back under its monkey's feet" {
   screen.press(" ")
   screen.app.relay.steer(:down)
   for _ in 0..45 {
-    screen.app.tick()
+    screen.tick()
     shot = Screenshot(screen.render())
     (x, y) = screen.pixel_of(shot, screen.app.relay.troop[screen.app.relay.player].feet())
     expect shot.color_at(x - 2, y - 1) == wood
@@ -334,16 +320,10 @@ test "a bough dips and springs back under its monkey's feet" {
 
 test "a held egg is drawn at its holder's hands" {
   var screen = Screen()
-  if each(false, true) { screen.pass() }
+  if each(false, true) { pass_and_rest(edit screen.app) }
   shot = Screenshot(screen.render())
   (x, y) = screen.pixel_of(shot, screen.app.relay.troop[screen.app.relay.player].hands())
   expect shot.places_of(sprites.egg).has((x + 1, y - 1))
-}
-
-// Passes to the next monkey, who stands still, and gives the camera a second to follow.
-fn Screen.pass(edit self) {
-  pass_standing(edit @app.relay)
-  for _ in 0..30 { @app.tick() }
 }
 
 test "an egg that's dropped or cracked is drawn broken, and then nobody is gold" {
@@ -354,7 +334,7 @@ test "an egg that's dropped or cracked is drawn broken, and then nobody is gold"
     screen.press(" ")
     screen.wait(3s)
   } else {
-    while screen.app.relay.egg is :held { screen.pass() }
+    while screen.app.relay.egg is :held { pass_and_rest(edit screen.app) }
   }
 
   shot = Screenshot(screen.render())
@@ -365,7 +345,7 @@ test "an egg that's dropped or cracked is drawn broken, and then nobody is gold"
 
 test "the bird is always in sight, and for the last two meters is drawn just where she is" {
   var screen = Screen(), has_come_near = false
-  screen.pass()
+  pass_and_rest(edit screen.app)
   while screen.app.relay.egg is :held {
     shot = Screenshot(screen.render())
     bird = screen.app.relay.bird
@@ -379,7 +359,7 @@ test "the bird is always in sight, and for the last two meters is drawn just whe
       has_come_near = true
     }
 
-    for _ in 0..10 { screen.app.tick() }
+    screen.tick(10)
   }
 
   expect has_come_near
@@ -402,8 +382,8 @@ test "in any game, the bird's face is in sight, and never further back than she 
 
   // Once the egg is thrown, no receiver is drawn in front of her.
   set_aim(edit screen.app.relay, Aim {})
-  screen.press(" ")
-  _ = screen.fly(ticks)
+  screen.throw()
+  _ = screen.fly_to(ticks)
   shot = Screenshot(screen.render())
   (x, y) = screen.pixel_of(shot, screen.app.relay.bird.position)
   if not (0 <= y + 2 < shot.height) { return }  // She has followed the egg out of the picture.

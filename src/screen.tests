@@ -2,7 +2,7 @@
 import extra/term_ui as ui
 import extra/tui { Frame }
 import ./app { App }
-import ./flight { Direction }
+import ./flight { Direction, Flight }
 import ./players { aim_at }
 import ./screenshot { Screenshot }
 import ./view { show }
@@ -12,16 +12,39 @@ pub const down = "\x1b[B"
 pub const left = "\x1b[D"
 pub const right = "\x1b[C"
 
-pub type Screen { pub app: App, session: ui.Session, columns: Int }
+pub type Screen {
+  pub app: App,
+  pub readonly has_color: Bool,
+  session: ui.Session,
+  columns: Int,
+  // These are about the latest `throw`: the egg at each tick, and the keys to press on the way.
+  path: List<Flight> = [],
+  keys: List<(Int, Text)> = [],
+}
 
-pub fn Screen.new(size: (Int, Int) = (80, 24), seed: Int = 1) -> Screen {
-  var screen = Screen { app: App.new(seed), session: ui.Session.new(size), columns: size.0 }
+pub fn Screen.new(size: (Int, Int) = (80, 24), seed: Int = 1, has_color: Bool = true) -> Screen {
+  var screen = Screen {
+    app: App.new(seed),
+    has_color,
+    session: ui.Session.new(size),
+    columns: size.0,
+  }
+
   _ = screen.render()
   screen
 }
 
+// Most examples start on seed 7, at 80 by 24 in color or at 40 by 12 without.
+pub fn seed_7(has_color: Bool = true) -> Screen {
+  Screen(if has_color { (80, 24) } else { (40, 12) }, seed: 7, has_color)
+}
+
+pub fn Screen.render(edit self) -> Frame { @render_in(@has_color) }
+
 // A frame always has colors, but a terminal with no color shows only its text.
-pub fn Screen.render(edit self, has_color: Bool = true) -> Frame {
+pub fn Screen.render_without_color(edit self) -> Frame { @render_in(has_color: false) }
+
+fn Screen.render_in(edit self, has_color: Bool) -> Frame {
   @session.render((edit provider) => with ui.View = edit provider { show(edit @app, has_color) })
 }
 
@@ -36,6 +59,7 @@ pub fn Screen.press_with_tick(edit self, keys: Str) {
   @press(keys)
 }
 
+// Lets time pass on the view's own clock, which slow motion and a pause hold back.
 pub fn Screen.wait(edit self, time: Duration) {
   for _ in 0..time.ms() / 10 {
     @session.advance(10ms)
@@ -43,11 +67,65 @@ pub fn Screen.wait(edit self, time: Duration) {
   }
 }
 
+// Presses Space. Each of the keys is then pressed at its tick of the flight, as `tick`, `fly_to` or
+// `land` comes to it.
+pub fn Screen.throw(edit self, keys: [(Int, Str)] = []) {
+  @press(" ")
+  :flying(flight) = @app.relay.egg else panic("there was no egg to throw")
+  @path = flight.path()
+  @keys = keys.map(((tick, key)) => (tick, "{key}"))
+  @press_due_keys()
+}
+
+// Returns how many ticks the egg has flown, going by where it is, or none if it isn't flying.
+pub fn Screen.flight_tick(self) -> Int? {
+  :flying(flight) = @app.relay.egg else return none
+  @path.find(flight) else panic("the egg wasn't thrown by `throw`")
+}
+
+fn Screen.press_due_keys(edit self) {
+  for (tick, key) in copy @keys {
+    if @flight_tick() == tick { @press(key) }
+  }
+}
+
+// Lets ticks pass without drawing them.
+pub fn Screen.tick(edit self, ticks: Int = 1) {
+  for _ in 0..ticks {
+    @app.tick()
+    @press_due_keys()
+  }
+}
+
+// Lets the egg fly until this tick, or until just before its flight ends. Returns the tick reached.
+pub fn Screen.fly_to(edit self, last: Int) -> Int {
+  loop {
+    tick = @flight_tick() else panic("the egg isn't flying")
+    var next = copy @app.relay
+    next.tick()
+    if tick >= last or next.egg is not :flying(_) { return tick }
+    @tick()
+  }
+}
+
+// Lets the flight end, and returns the damage and the meters scored so far, or none for a drop.
+pub fn Screen.land(edit self) -> (Int, Int)? {
+  while @app.relay.egg is :flying(_) { @tick() }
+  relay = @app.relay
+  if relay.egg is :lost(:dropped, _) { none } else { (relay.shell.damage, relay.distance / 1000) }
+}
+
 pub fn Screen.shows(edit self, text: Str) -> Bool { @render().text().contains(text) }
 
-pub fn Screen.bottom_line(edit self, has_color: Bool = true) -> Text {
-  frame = @render(has_color)
+pub fn Screen.bottom_line(edit self) -> Text {
+  frame = @render()
   frame.text().lines()[frame.rows - 1]
+}
+
+// Lets the egg fly until this tick, and returns the words after the speed gap.
+pub fn Screen.cues_at(edit self, tick: Int) -> Text {
+  expect @fly_to(tick) == tick
+  @bottom_line().words().list()[4..].join(" ")
 }
 
 // Returns the pixel, from the left of the picture, that shows this place along the forest.

@@ -37,7 +37,7 @@ test "the top line has the score, the damage, the bird and the best score" {
   expect screen.top_line() == " Carried 0 m   Damage 0/100 ░░░░░░░░░░   Bird 12 m behind   Best 0 m"
 
   for _ in 0..2 { pass_standing(edit screen.app.relay) }
-  screen.app.tick()
+  screen.tick()
   expect screen.app.relay.troop[2].x / 1000 == 13 and screen.app.relay.shell.damage == 40
   expect screen.top_line()
     == " Carried 13 m   Damage 40/100 ████░░░░░░   Bird 17 m behind   Best 13 m"
@@ -52,7 +52,7 @@ test "the top line has the bird's true gap to the egg, held or flying, in red un
     expect screen.top_line().contains("Bird {gap} m behind")
     expect (screen.color_of("Bird") == :red) == (gap < 5)
     gaps.add(gap)
-    for _ in 0..5 { screen.app.tick() }
+    screen.tick(5)
   }
 
   expect gaps.keys().sorted() == List.filled_by(16, gap => gap)
@@ -86,7 +86,7 @@ test "the speed gap is how fast the egg moves as the catcher sees it, however th
     // It's green just when a catch would be free.
     expect (screen.color_of("Speed gap") == :green) == (speed <= 2000.0)
     has_moved = has_moved or catcher.x.abs() + catcher.y.abs() > 2000
-    screen.app.tick()
+    screen.tick()
   }
 
   expect has_moved
@@ -203,7 +203,7 @@ test "the help explains the coach, and leaves its line whole for C to hide and s
 test "when a run ends, a narrow terminal has the best score and says how to start again" {
   var screen = Screen(each((40, 12), (60, 20)))
   while screen.app.relay.egg is :held { pass_standing(edit screen.app.relay) }
-  screen.app.tick()
+  screen.tick()
   expect screen.shows("R starts again, Q quits.") and screen.shows("Best 42 m")
 }
 
@@ -224,7 +224,7 @@ test "in any game and on any terminal, no words are cut off, and those that I ne
   if not has_coach { screen.press("c") }
   for pass in passes { screen.play(pass) }
   if stage is :flying | :over { screen.press(" ") }
-  while stage is :over and screen.app.relay.egg is not :lost(_, _) { screen.app.tick() }
+  while stage is :over and screen.app.relay.egg is not :lost(_, _) { screen.tick() }
   if stage is :paused { screen.press("p") }
 
   relay = screen.app.relay

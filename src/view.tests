@@ -3,20 +3,6 @@ import ./players { aim_at, set_aim }
 import ./screen { Columns, Passes, Rows, Screen, down, left, right, up }
 import ./screenshot { Screenshot, cap, fur, gold }
 
-// Returns the columns in which the highlight's gold fur is drawn.
-fn Screen.gold_columns(edit self) -> List<Int> {
-  var columns = List<Int>()
-  for row in @render().runs() {
-    var column = 0
-    for run in row {
-      if run.style.color == :rgb(255, 196, 40) { columns.push(column) }
-      column += run.text.char_count()
-    }
-  }
-
-  columns
-}
-
 test "arrows aim before a throw, and move the catcher after it" {
   var screen = Screen()
   screen.press(up)
@@ -29,12 +15,12 @@ test "arrows aim before a throw, and move the catcher after it" {
 test "the highlight is on whoever a throw would make the player" {
   var screen = Screen()
   screen.press(right.repeat(each(0, 8)))
-  columns = screen.gold_columns()
+  highlight = Screenshot(screen.render()).pixels_of(gold)
   screen.press(" ")
   relay = screen.app.relay
   hands = 80 / 3 + relay.troop[relay.player].x / 250
   expect relay.player == if relay.aim.forward == 16 { 1 } else { 2 }
-  expect columns.size > 0 and columns.all(column => hands - 7 <= column <= hands + 2)
+  expect highlight.size > 0 and highlight.all(((x, _)) => hands - 7 <= x <= hands + 2)
 }
 
 test "r starts again in a new forest" {
@@ -136,7 +122,7 @@ fn Screen.expect_pointer(edit self, monkey: Size) {
   expect shot.pointers().map(((x, _)) => x) == [head] and shot.edge_marks().is_empty()
   tip = shot.pointers()[0].1
   expect shot.is_plain_pointer((head, tip))
-  expect Screenshot(@render(has_color: false)).is_plain_pointer((head, tip))
+  expect Screenshot(@render_without_color()).is_plain_pointer((head, tip))
   expect shot.color_at(head, tip - 2) == cap or shot.color_at(head, tip - 3) == cap
   highlight = shot.pixels_of(gold)
   expect highlight.all(((x, y)) => head - 5 <= x <= head + 4 and y < tip)
@@ -148,13 +134,7 @@ fn Screen.expect_edge_mark(edit self, words: Str) {
   shot = Screenshot(@render())
   expect shot.pointers() == []
   expect shot.edge_marks().map(((text, _)) => text) == [words]
-  expect Screenshot(@render(has_color: false)).edge_marks() == shot.edge_marks()
-}
-
-// Returns the monkey that the player becomes.
-fn Screen.throw(edit self) -> Size {
-  @press(" ")
-  @app.relay.player
+  expect Screenshot(@render_without_color()).edge_marks() == shot.edge_marks()
 }
 
 const hard_throw = right.repeat(4) + up.repeat(10)
@@ -170,7 +150,9 @@ test "a receiver who's out of view gets a mark at the edge, and nobody has the p
   var screen = Screen()
   screen.press("{hard_throw}{more_keys}")
   screen.expect_edge_mark(words)
-  expect screen.gold_columns() == [] and screen.throw() == receiver
+  expect Screenshot(screen.render()).pixels_of(gold) == []
+  screen.throw()
+  expect screen.app.relay.player == receiver
 }
 
 test "the pointer comes back when the aim does" {
@@ -193,7 +175,8 @@ test "the smallest terminal has the mark at its edge" {
 
   // The second monkey's bough is down by the bottom corner, so the mark takes the top one.
   expect screen.render().text().lines()[1].ends_with(" 13 m ▶")
-  expect screen.throw() == 2
+  screen.throw()
+  expect screen.app.relay.player == 2
 }
 
 // Passes to the second monkey, and aims so feebly that the first is nearest the path.
@@ -208,14 +191,17 @@ test "a receiver who's been left behind gets a mark at the left edge" {
   var screen = Screen((40, 12))
   screen.aim_back()
   screen.expect_edge_mark("◀ 6 m")
-  expect screen.throw() == 0
+  screen.throw()
+  expect screen.app.relay.player == 0
 }
 
 test "the close-up makes way for the pointer" {
   var screen = Screen(seed: 5)
   screen.press(up.repeat(5))
   screen.expect_pointer(2)
-  expect Screenshot(screen.render()).has_close_up([]) and screen.throw() == 2
+  expect Screenshot(screen.render()).has_close_up([])
+  screen.throw()
+  expect screen.app.relay.player == 2
 }
 
 test "with no color, the pointer's shape shows beside the close-up" {
@@ -223,7 +209,7 @@ test "with no color, the pointer's shape shows beside the close-up" {
   screen.press(up.repeat(5))
 
   // A frame's text is all that a terminal with no color shows.
-  lines = screen.render(has_color: false).text().lines()
+  lines = screen.render_without_color().text().lines()
   expect lines[7].ends_with(" ▀███▀") and lines[8].ends_with("   ▀")
 }
 
