@@ -1,8 +1,8 @@
 import ./flight { Aim }
-import ./players { set_aim }
-import ./rehearsal { Game, play_for_real }
+import ./games { Game }
+import ./players { play_for_real, set_aim }
 import ./relay { send_fast_bird, set_hasty_arrow }
-import ./screen { Columns, Screen, down, left, right, seed_7, up }
+import ./screen { Columns, Screen, down, key_for, left, right, seed_7, up }
 
 test "the first screen has a forecast, and says how to get help" {
   var screen = seed_7(has_color: each(true, false))
@@ -34,8 +34,6 @@ test "the forecast follows the bird, though nothing else has moved" {
   send_fast_bird(edit screen.app.relay, gap: 1000)
   expect screen.bottom_line().starts_with(" No safe catch. ")
 }
-
-pub fn key_for(direction: Direction) -> Str { [left, right, up, down][Int(direction)] }
 
 type Nudges = List<Direction?> where it.size <= 12
 

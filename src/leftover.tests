@@ -1,8 +1,7 @@
 // Plays hasty throws through the view, with the keys that a player would press.
-import ./coach { key_for }
 import ./flight { Aim, Direction }
 import ./monkey { Monkey }
-import ./screen { Screen, down, left, right, seed_7, up }
+import ./screen { Screen, down, key_for, left, right, seed_7, up }
 
 fn Screen.catcher(self) -> Monkey { @app.relay.troop[@app.relay.player] }
 

@@ -2,6 +2,7 @@
 import ./app { App }
 import ./flight { Aim, Flight }
 import ./motion { Vector, ticks_per_second }
+import ./rehearsal { Outcome, Presses }
 import ./relay { Relay }
 import ./troop { squared_gap }
 
@@ -75,4 +76,40 @@ pub fn taunt_the_bird(edit relay: Relay) {
     pass_running(edit relay)
     while relay.egg is :held and relay.bird.gap_to(relay.egg_position()) > 400 { relay.tick() }
   }
+}
+
+// Returns a run that's ready for about the longest throw there is.
+pub fn pumped_leap() -> Relay {
+  var relay = Relay.new(131_475), tick = 0
+  set_aim(edit relay, Aim { forward: 28, upward: 28 })
+  relay.throw()
+
+  // The catcher pumps its bough, and meets the egg in a running leap.
+  while relay.egg is :flying(_) {
+    if tick is 5 | 55 | 65 | 71 | 87 { relay.steer(:down) }
+    if tick is 28 | 110 { relay.steer(:up) }
+    if tick == 107 { relay.steer(:right) }
+    relay.tick()
+    tick += 1
+  }
+
+  relay
+}
+
+// Makes the throw in a copy of the real game.
+pub fn play_for_real(before: Relay, presses: Presses) -> Outcome? {
+  var relay = copy before, ticks = 0
+  relay.throw()
+  while relay.egg is :flying(_) {
+    if presses.run == ticks { relay.steer(:right) }
+    if presses.dip == ticks { relay.steer(:down) }
+    relay.tick()
+    ticks += 1
+  }
+
+  if relay.egg is :lost(:dropped | :reclaimed, _) and relay.last_catch == before.last_catch {
+    return none
+  }
+
+  Outcome { ticks, damage: relay.shell.damage - before.shell.damage }
 }

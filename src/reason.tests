@@ -1,11 +1,10 @@
 // Plays catches through the view, and reads the reason for each crack from the bottom line.
-import ./coach { key_for }
+import ./facts { is_true_of }
 import ./flight { Direction }
 import ./monkey { would_pass_tip }
 import ./players { aim_at }
 import ./rehearsal { Rehearsal }
-import ./screen { Screen, down, left, right, up }
-import ./status { is_true_of }
+import ./screen { Screen, down, key_for, left, right, up }
 import ./way { best_way }
 
 // Returns the bottom line after seed 7's first throw.

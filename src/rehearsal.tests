@@ -1,43 +1,7 @@
 import ./flight { Aim, Direction }
-import ./players { set_aim, throw_and_catch }
+import ./games { Game }
+import ./players { play_for_real, set_aim, throw_and_catch }
 import ./relay { send_fast_bird, set_hasty_arrow }
-import ./screen { Passes, Screen }
-
-// Makes the throw in a copy of the real game.
-pub fn play_for_real(before: Relay, presses: Presses) -> Outcome? {
-  var relay = copy before, ticks = 0
-  relay.throw()
-  while relay.egg is :flying(_) {
-    if presses.run == ticks { relay.steer(:right) }
-    if presses.dip == ticks { relay.steer(:down) }
-    relay.tick()
-    ticks += 1
-  }
-
-  if relay.egg is :lost(:dropped | :reclaimed, _) and relay.last_catch == before.last_catch {
-    return none
-  }
-
-  Outcome { ticks, damage: relay.shell.damage - before.shell.damage }
-}
-
-type BirdGap = Int where 100 <= it <= 3000
-
-// A game in which the egg is held. Its boughs may be bouncing, or the bird may have been let close.
-pub data Game { seed: Int, passes: Passes, bird_gap: BirdGap?, aim: Aim, hasty_arrow: Direction? }
-
-pub fn Game.screen(self, size: (Int, Int) = (80, 24)) -> Screen {
-  var screen = Screen(size, @seed)
-  for pass in @passes { screen.play(pass) }
-  edit relay = screen.app.relay
-  if @bird_gap is some(gap) and relay.has_started {
-    while relay.bird.gap_to(relay.egg_position()) > gap { relay.tick() }
-  }
-
-  set_aim(edit relay, @aim)
-  set_hasty_arrow(edit relay, @hasty_arrow)
-  screen
-}
 
 type Tick = Int where 0 <= it <= 130
 

@@ -1,6 +1,30 @@
 import ./bough { Bough, Stiffness }
 import ./players {
-  aim_at, pass_running, pass_standing, set_aim, taunt_the_bird, throw_and_catch, wait,
+  aim_at, pass_running, pass_standing, pumped_leap, set_aim, taunt_the_bird, throw_and_catch, wait,
+}
+
+// Other files' tests use these three too. They're here because only this file can set a run's
+// fields.
+
+// Has a throw made now be hasty with this arrow, or not hasty at all, and leaves the aim alone.
+pub fn set_hasty_arrow(edit relay: Relay, hasty_arrow: Direction?) {
+  relay.last_press = hasty_arrow.map(arrow => AimingPress { arrow })
+}
+
+// Has the flying egg arrive in the catcher's hands on the next tick, with this velocity.
+pub fn deliver(edit relay: Relay, velocity: Vector) {
+  before_gravity = velocity.plus(Vector { x: 0, y: 120 })
+  position = relay.troop[relay.player].hands()
+  relay.egg = :flying(Flight { position, velocity: before_gravity })
+  relay.tick()
+}
+
+// Puts the bird this far behind the egg, at the 5.2 m/s that five minutes of chasing give her.
+pub fn send_fast_bird(edit relay: Relay, gap: Int) {
+  perch = relay.egg_position().minus(Vector { x: gap, y: 0 })
+  relay.bird = Bird.behind(perch)
+  for _ in 0..30 * 60 * 5 { relay.bird.chase(perch) }
+  relay.has_started = true
 }
 
 test "a throw hands control to the highlighted monkey at once" (seed: Int, aim: Aim) {
@@ -56,24 +80,6 @@ fn Relay.expect_nearest_in_forest(self) {
 
   others = gaps[..@player] + gaps[@player + 1..]
   expect gaps[plan.receiver] == others.filter_map(gap => gap).min()
-}
-
-// Returns a run that's ready for about the longest throw there is.
-pub fn pumped_leap() -> Relay {
-  var relay = Relay.new(131_475), tick = 0
-  set_aim(edit relay, Aim { forward: 28, upward: 28 })
-  relay.throw()
-
-  // The catcher pumps its bough, and meets the egg in a running leap.
-  while relay.egg is :flying(_) {
-    if tick is 5 | 55 | 65 | 71 | 87 { relay.steer(:down) }
-    if tick is 28 | 110 { relay.steer(:up) }
-    if tick == 107 { relay.steer(:right) }
-    relay.tick()
-    tick += 1
-  }
-
-  relay
 }
 
 test "a throw from a leap off a pumped bough goes to the nearest monkey, over 100 m away" {
@@ -149,11 +155,6 @@ test "the last aiming arrow is ignored at ticks 0 to 14 of a throw made within 1
   expect (relay.troop == before) == (pressed == aimed and ticks_held <= 10 and ticks_flown <= 14)
 }
 
-// Has a throw made now be hasty with this arrow, or not hasty at all, and leaves the aim alone.
-pub fn set_hasty_arrow(edit relay: Relay, hasty_arrow: Direction?) {
-  relay.last_press = hasty_arrow.map(arrow => AimingPress { arrow })
-}
-
 test "arrows change only the aim while the egg is held, at the start or after a pass" {
   var relay = Relay.new(1)
   if each(false, true) { pass_running(edit relay) }
@@ -227,22 +228,6 @@ test "dipping the bough softens the catch of a steep lob" (seed: Int) {
   throw_and_catch(edit dipping, :run_and_dip)
   expect running.is_holding(2) and dipping.is_holding(2)
   expect running.shell.damage > dipping.shell.damage
-}
-
-// Has the flying egg arrive in the catcher's hands on the next tick, with this velocity.
-pub fn deliver(edit relay: Relay, velocity: Vector) {
-  before_gravity = velocity.plus(Vector { x: 0, y: 120 })
-  position = relay.troop[relay.player].hands()
-  relay.egg = :flying(Flight { position, velocity: before_gravity })
-  relay.tick()
-}
-
-// Puts the bird this far behind the egg, at the 5.2 m/s that five minutes of chasing give her.
-pub fn send_fast_bird(edit relay: Relay, gap: Int) {
-  perch = relay.egg_position().minus(Vector { x: gap, y: 0 })
-  relay.bird = Bird.behind(perch)
-  for _ in 0..30 * 60 * 5 { relay.bird.chase(perch) }
-  relay.has_started = true
 }
 
 test "a catch costs by how fast the egg moves as a running catcher sees it" {

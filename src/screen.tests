@@ -12,6 +12,8 @@ pub const down = "\x1b[B"
 pub const left = "\x1b[D"
 pub const right = "\x1b[C"
 
+pub fn key_for(direction: Direction) -> Str { [left, right, up, down][Int(direction)] }
+
 pub type Screen {
   pub app: App,
   pub readonly has_color: Bool,

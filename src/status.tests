@@ -1,3 +1,4 @@
+import ./facts { is_true_of }
 import ./flight { Aim }
 import ./motion { Vector }
 import ./players { aim_at, pass_running, pass_standing, set_aim, throw_and_catch, wait }
@@ -111,22 +112,6 @@ test "a catcher who dips or leaps too fast isn't told that the egg climbed or fe
 
 type Speed = Int where -8000 <= it <= 8000
 type Ticks = Int where 0 <= it <= 30
-
-// Says whether the words after a crack are true, given how the egg and its catcher were moving.
-pub fn is_true_of(words: Str, egg: Vector, catcher: Vector) -> Bool {
-  facts = [
-    ("It was going faster", egg.x > catcher.x.abs()),
-    ("It flew backward", -egg.x > catcher.x.abs()),
-    ("It was climbing", egg.y > catcher.y.abs()),
-    ("It fell hard", -egg.y > catcher.y.abs()),
-    ("You were outrunning it", catcher.x >= egg.x.abs()),
-    ("You ran back too fast", -catcher.x >= egg.x.abs()),
-    ("You rose too fast", catcher.y >= egg.y.abs()),
-    ("You fell too fast", -catcher.y >= egg.y.abs()),
-  ]
-
-  facts.any(((phrase, is_so)) => words.contains(phrase) and is_so)
-}
 
 test "whatever I'm told about a crack is true of the egg and of my monkey" (
   across: Speed,

@@ -1,7 +1,7 @@
 import ./flight { Aim, Direction }
-import ./players { set_aim }
-import ./rehearsal { Game }
-import ./relay { Relay, pumped_leap, send_fast_bird, set_hasty_arrow }
+import ./games { Game }
+import ./players { pumped_leap, set_aim }
+import ./relay { Relay, send_fast_bird, set_hasty_arrow }
 
 fn first_throw(aim: Aim, hasty_arrow: Direction? = none) -> Rehearsal {
   var relay = Relay.new(7)
