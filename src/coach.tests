@@ -230,6 +230,57 @@ test "if I press each key while it reads NOW, I catch the egg for no more than t
   }
 }
 
+test "the coach plans around an arrow that a hasty throw would ignore" {
+  (ticks, forecast, cues) =
+    each((10, " Costs up to 4.", "→ •••••• ↓ ••••••"), (11, " Costs up to 3.", "→ •••••• ↓ NOW"))
+
+  var screen = seed_7()
+  screen.press("{left}{left}{up}{down}")
+  screen.tick(ticks)
+  expect screen.bottom_line().starts_with(forecast)
+  screen.throw()
+  expect screen.cues_at(11) == cues
+}
+
+test "a hasty forecast doesn't offer a price that's only safe while an arrow is ignored" {
+  var screen = seed_7(has_color: each(true, false))
+  screen.press(down.repeat(10) + right.repeat(7))
+  for _ in 0..=11 {
+    expect screen.bottom_line().starts_with(" Costs up to 20.")
+    screen.tick()
+  }
+}
+
+test "a hasty throw at that price has its cues, and can still be a free catch" {
+  var screen = seed_7()
+  screen.press(down.repeat(10) + right.repeat(7))
+  var obedient = copy screen
+  screen.throw()
+  for tick in 19..=24 {
+    expect (screen.cues_at(tick) == "→ NOW ↓ NOW") == (tick >= 20)
+  }
+
+  screen.tick()
+  expect not screen.shows("NOW")
+
+  obedient.throw([(22, right + down)])
+  expect obedient.land() is some((0, _))
+}
+
+test "a hasty forecast may be worse, and gets better 11 ticks after the last tap" {
+  (seed, keys, hasty, settled) =
+    each((4, right.repeat(5) + down.repeat(3) + left + right, 17, 15), (7, right.repeat(6), 9, 8))
+
+  var screen = Screen(seed: seed)
+  screen.press(keys)
+  for _ in 0..=10 {
+    expect screen.bottom_line().starts_with(" Costs up to {hasty}.")
+    screen.tick()
+  }
+
+  expect screen.bottom_line().starts_with(" Costs up to {settled}.")
+}
+
 // These aims have windows that open before tick 15, unless that key would be a leftover.
 test "after a hasty throw too, each key at NOW catches the egg for no more than the forecast" {
   aim = each(

@@ -1,9 +1,11 @@
 // Plays catches through the view, and reads the reason for each crack from the bottom line.
 import ./facts { is_true_of }
-import ./flight { Direction }
+import ./flight { Aim, Direction }
 import ./monkey { would_pass_tip }
-import ./players { aim_at }
+import ./motion { Vector }
+import ./players { aim_at, set_aim }
 import ./rehearsal { Rehearsal }
+import ./relay { deliver }
 import ./screen { Screen, down, key_for, left, right, up }
 import ./way { best_way }
 
@@ -52,6 +54,56 @@ test "a ↓ that aims isn't a good dip, even if the egg was caught before its wi
   screen.tick(each(0..5))
   screen.press(down + "c")
   expect screen.bottom_line().starts_with(" Crack! +25. It fell hard: dip ↓ just as it lands.")
+}
+
+test "a catcher who dips or leaps too fast isn't told that the egg climbed or fell hard" {
+  (aim, key, false_words) = each(
+    (Aim { forward: 22, upward: 8 }, Direction.down, "It was climbing"),  // It falls at 1 m/s.
+    (Aim { forward: 22, upward: 13 }, Direction.up, "It fell hard"),      // It's still rising.
+  )
+
+  var screen = Screen(seed: 5)
+  edit relay = screen.app.relay
+  set_aim(edit relay, aim)
+  relay.throw()
+  for _ in 0..20 { relay.tick() }
+  relay.steer(key)
+  relay.steer(:right)
+  while relay.egg is :flying(_) { relay.tick() }
+  expect screen.shows("Crack!") and not screen.shows(false_words)
+}
+
+test "without the coach, every reason for a crack fits on any terminal" {
+  var screen = Screen((each(40..=80), 12))
+  screen.press("c")
+  edit relay = screen.app.relay
+  relay.throw()
+  egg = each((9000, 0), (-9000, 0), (0, 9000), (0, -9000))
+  deliver(edit relay, Vector { x: egg.0, y: egg.1 })
+  line = screen.render().text().lines()[11]
+  expect line.starts_with(" Crack! +47. It ") and line.ends_with(".")
+}
+
+type Speed = Int where -8000 <= it <= 8000
+type Ticks = Int where 0 <= it <= 30
+
+test "whatever I'm told about a crack is true of the egg and of my monkey" (
+  across: Speed,
+  upward: Speed,
+  keys: [Direction; 2],
+  ticks: Ticks,
+) {
+  var screen = Screen()
+  edit relay = screen.app.relay
+  relay.throw()
+  for key in keys { relay.steer(key) }
+  for _ in 0..ticks { relay.tick() }
+  egg = Vector { x: across, y: upward }
+  deliver(edit relay, egg)
+  if relay.shell.damage == 0 { return }
+
+  catcher = relay.troop[1].velocity()
+  expect is_true_of(screen.bottom_line(), egg, catcher)
 }
 
 // Returns the bottom line as it would be with the coach shown or hidden.

@@ -93,45 +93,6 @@ test "the speed gap is how fast the egg moves as the catcher sees it, however th
   expect has_moved
 }
 
-test "a catcher who dips or leaps too fast isn't told that the egg climbed or fell hard" {
-  (aim, key, false_words) = each(
-    (Aim { forward: 22, upward: 8 }, Direction.down, "It was climbing"),  // It falls at 1 m/s.
-    (Aim { forward: 22, upward: 13 }, Direction.up, "It fell hard"),      // It's still rising.
-  )
-
-  var screen = Screen(seed: 5)
-  edit relay = screen.app.relay
-  set_aim(edit relay, aim)
-  relay.throw()
-  for _ in 0..20 { relay.tick() }
-  relay.steer(key)
-  relay.steer(:right)
-  while relay.egg is :flying(_) { relay.tick() }
-  expect screen.shows("Crack!") and not screen.shows(false_words)
-}
-
-type Speed = Int where -8000 <= it <= 8000
-type Ticks = Int where 0 <= it <= 30
-
-test "whatever I'm told about a crack is true of the egg and of my monkey" (
-  across: Speed,
-  up: Speed,
-  keys: [Direction; 2],
-  ticks: Ticks,
-) {
-  var screen = Screen()
-  edit relay = screen.app.relay
-  relay.throw()
-  for key in keys { relay.steer(key) }
-  for _ in 0..ticks { relay.tick() }
-  egg = Vector { x: across, y: up }
-  deliver(edit relay, egg)
-  if relay.shell.damage == 0 { return }
-
-  catcher = relay.troop[1].velocity()
-  expect is_true_of(screen.bottom_line(), egg, catcher)
-}
-
 test "the summary says how the run ended, and gives the score" {
   var screen = Screen()
   edit relay = screen.app.relay
@@ -244,17 +205,6 @@ test "in any game and on any terminal, no words are cut off, and those that I ne
       expect is_true_of(text, last.egg, last.catcher)
     }
   }
-}
-
-test "without the coach, every reason for a crack fits on any terminal" {
-  var screen = Screen((each(40..=80), 12))
-  screen.press("c")
-  edit relay = screen.app.relay
-  relay.throw()
-  egg = each((9000, 0), (-9000, 0), (0, 9000), (0, -9000))
-  deliver(edit relay, Vector { x: egg.0, y: egg.1 })
-  line = screen.render().text().lines()[11]
-  expect line.starts_with(" Crack! +47. It ") and line.ends_with(".")
 }
 
 test "a long record of cracks doesn't push the score or the keys out of the summary" {
