@@ -242,6 +242,15 @@ test "the coach plans around an arrow that a hasty throw would ignore" {
   expect screen.cues_at(11) == cues
 }
 
+test "a hasty forecast allows for the leftovers when the bird is close too" {
+  var screen = seed_7()
+  send_fast_bird(edit screen.app.relay, gap: 3500)
+  screen.press(left + left + up + down)
+  expect screen.bottom_line().starts_with(" Costs up to 10.")
+  set_hasty_arrow(edit screen.app.relay, none)
+  expect screen.bottom_line().starts_with(" Costs up to 3.")
+}
+
 test "a hasty forecast doesn't offer a price that's only safe while an arrow is ignored" {
   var screen = seed_7(has_color: each(true, false))
   screen.press(down.repeat(10) + right.repeat(7))

@@ -5,7 +5,7 @@ import unix { FakeTerminal }
 import extra/tui { Frame, Pane }
 import ./flight { Aim }
 import ./players { set_aim }
-import ./screenshot { Screenshot, crack_black, shell_shadow, shell_white }
+import ./screenshot { Screenshot, close_up_in, crack_black, shell_shadow, shell_white }
 
 with Env = FakeEnv.new(),
   Log = FakeLog.new(),
@@ -21,6 +21,15 @@ test "q quits, and the terminal is put back" {
   Stdin.after(2s, "q")
   expect main() == 0 and Terminal.mode is :normal
   expect Stdout.out.contains("Carried")
+}
+
+test "a capital Q quits too, after P and R" {
+  run_as_written()
+  Env.arguments = ["7"]
+  Stdin.after(1s, "P")
+  Stdin.after(2s, "R")
+  Stdin.after(3s, "Q")
+  expect main() == 0
 }
 
 test "Ctrl-C isn't a success" {
@@ -73,12 +82,6 @@ fn screen_after(keys: Str, has_color: Bool, time: Duration = 3s) -> Frame {
   output = Stdout.out
   _ = pane.push(output.cut_bytes("\x1b[?1049l").0)
   pane.frame(0)
-}
-
-// Returns the cells that the close-up takes up, in its corner.
-fn close_up_in(frame: Frame) -> List<Text> {
-  lines = frame.text().lines()
-  lines[2..9].map(line => line.pad_end(80).char_list()[67..78].map(glyph => "{glyph}").join(""))
 }
 
 test "with NO_COLOR, the close-up of a sound egg is solid" {

@@ -3,7 +3,7 @@ import extra/tui { Frame }
 import ./flight { Aim }
 import ./players { pass_standing, set_aim }
 import ./screen { Passes, Screen, down }
-import ./screenshot { Screenshot, crack_black, shell_shadow, shell_white }
+import ./screenshot { Screenshot, close_up_in, crack_black, shell_shadow, shell_white }
 import ./shell { Shell }
 
 // These are the sizes of terminal that show the close-up.
@@ -80,6 +80,24 @@ test "a bad catch leaves a long crack, which is joined up and isn't just on the 
   expect screen.land() is some((damage, _)) and damage == cost
   dots = screen.crack_dots()
   expect dots.size == length and is_clear_crack(dots)
+}
+
+test "without color, seed 22's first crack is a line of gaps across the shell" {
+  var screen = Screen(seed: 22, has_color: false)
+  screen.press(down.repeat(6))
+  screen.throw()
+  _ = screen.land()
+  cracked: List<Text> = [
+    "   ▄███▄   ",
+    " ▄███████▄ ",
+    "▄███▀▀▄▄▀█▄",
+    "████████▀▄█",
+    "███████████",
+    "▀█████████▀",
+    "  ▀█████▀  ",
+  ]
+
+  expect close_up_in(screen.render()) == cracked
 }
 
 test "each catch adds its own dots, and leaves the earlier ones where they were" {

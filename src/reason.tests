@@ -29,6 +29,12 @@ test "the branch isn't named once the catcher has left its tip" {
   expect line.contains("Crack! +44.") and not line.contains("branch")
 }
 
+test "a catcher who leaps or runs back into the egg is told so" {
+  expect line_after([(45, up)], has_coach: true).contains("Crack! +32. You rose too fast.")
+  expect line_after([(15, right), (55, down), (60, left)], has_coach: true)
+    .contains("Crack! +44. You ran back too fast.")
+}
+
 test "after a good dip, I'm not told to dip" {
   (size, words) = each(
     ((80, 24), "Crack! +2. It fell hard, even with a good dip."),

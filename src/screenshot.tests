@@ -179,3 +179,9 @@ pub fn Screenshot.is_band_of(self, whole: Screenshot, bottom: Int) -> Bool {
     (here.is_filled or there.is_filled) and here.color != there.color
   }).is_empty()
 }
+
+// Returns the cells that the close-up takes up, in its corner of an 80 by 24 screen.
+pub fn close_up_in(frame: Frame) -> List<Text> {
+  lines = frame.text().lines()
+  lines[2..9].map(line => line.pad_end(80).char_list()[67..78].map(glyph => "{glyph}").join(""))
+}

@@ -3,7 +3,7 @@ import ./flight { Aim }
 import ./motion { Vector }
 import ./players { aim_at, pass_running, pass_standing, set_aim, throw_and_catch, wait }
 import ./relay { deliver }
-import ./screen { Passes, Screen }
+import ./screen { Passes, Screen, down, right }
 
 // Takes the egg's velocity as a catcher who's running with it sees it.
 fn verdict_on(x: Int, y: Int, damage: Size) -> Text {
@@ -42,6 +42,16 @@ test "the top line has the score, the damage, the bird and the best score" {
   expect screen.app.relay.troop[2].x / 1000 == 13 and screen.app.relay.shell.damage == 40
   expect screen.top_line()
     == " Carried 13 m   Damage 40/100 ████░░░░░░   Bird 17 m behind   Best 13 m"
+}
+
+test "the top line has all of its words from 76 columns up" {
+  (columns, line) = each(
+    (75, " Carried 0 m  Damage 0  Bird 12 m  Best 0 m"),
+    (76, " Carried 0 m   Damage 0/100 ░░░░░░░░░░   Bird 12 m behind   Best 0 m"),
+  )
+
+  var screen = Screen((columns, 24), seed: 7)
+  expect screen.top_line() == line
 }
 
 test "the top line has the bird's true gap to the egg, held or flying, in red under 5 m" {
@@ -217,6 +227,9 @@ test "a long record of cracks doesn't push the score or the keys out of the summ
   }
 
   expect screen.shows("You carried the egg") and screen.shows("100 cracks: +1 at 6m")
+  lines = screen.render().text().lines()
+  best = lines.find_where(line => line.contains("│ Best")) else panic("it has no best score")
+  expect lines[best - 1].replace("│", "").trim() == "127m, +1 at 134m, +1 at 140m, +1 at…"
   expect screen.shows("R starts again, Q quits.")
 }
 
@@ -232,6 +245,15 @@ test "the forecast counts all of the egg's damage" {
   for _ in 0..5 { pass_standing(edit screen.app.relay) }
   aim_at(edit screen.app.relay, places: 1, lead: 0, forward: 16)
   expect screen.bottom_line().starts_with(" May break: up to ")
+}
+
+test "on the smallest terminal, the reason for a crack makes way for the forecast" {
+  var screen = Screen((40, 12), seed: 7)
+  screen.throw([(38, right), (55, down)])
+  _ = screen.land()
+  expect screen.bottom_line() == " No safe catch.  Crack! +2."
+  screen.press("c")
+  expect screen.bottom_line() == " Crack! +2. It fell hard."
 }
 
 test "every forecast fits on any terminal, with the words that always show after it" {

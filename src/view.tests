@@ -29,6 +29,14 @@ test "r starts again in a new forest" {
   expect screen.app.relay.is_holding(0) and screen.app.relay.troop != App.new(1).relay.troop
 }
 
+test "a capital R closes the help, and starts on the next seed" {
+  var screen = Screen(seed: 7), next = Screen(seed: 8)
+  screen.press("P")
+  expect screen.shows("Paused")
+  screen.press("R")
+  expect screen.render().runs() == next.render().runs()
+}
+
 test "it draws on a terminal of any size" {
   var screen = Screen(each((1, 1), (3, 2), (20, 6), (81, 25), (161, 47), (500, 20), (30, 200)))
   screen.press(" ")
