@@ -1,4 +1,5 @@
 // Plays out a throw before it's made, to see how the catch would go.
+import ./bird { Bird }
 import ./flight { Flight }
 import ./monkey { Monkey }
 import ./relay { Relay }
@@ -22,20 +23,23 @@ pub type Rehearsal {
 // Returns the rehearsal of a throw made now, or none if the egg isn't held.
 pub fn Rehearsal.of(relay: Relay) -> Rehearsal? {
   plan = try relay.plan()
-  catcher = relay.troop[plan.receiver]
-  (run_from, dip_from) = (relay.works_from(:right), relay.works_from(:down))
+  Rehearsal {
+    path: until_reclaimed(plan.path, relay.bird),
+    catcher: relay.troop[plan.receiver],
+    run_from: relay.works_from(:right),
+    dip_from: relay.works_from(:down),
+  }
+}
 
-  // The bird follows only the egg, so she reaches it at the same tick whatever the catcher does.
-  var bird = copy relay.bird
-  for tick in 1..plan.path.size {
-    egg = plan.path[tick].position
-    bird.chase(egg)
-    if bird.has_reached(egg) {
-      return Rehearsal { path: plan.path[..=tick], catcher, run_from, dip_from }
-    }
+// The bird follows only the egg, so she reaches it at the same tick whatever the catcher does.
+fn until_reclaimed(path: [Flight], at_throw: Bird) -> [Flight] {
+  var bird = copy at_throw
+  for tick in 1..path.size {
+    bird.chase(path[tick].position)
+    if bird.has_reached(path[tick].position) { return path[..=tick] }
   }
 
-  Rehearsal { path: plan.path, catcher, run_from, dip_from }
+  path
 }
 
 // Returns the same throw as if it weren't hasty. Only the claims and the tests use it.
@@ -55,10 +59,16 @@ pub fn Rehearsal.play_at_worst(self, presses: Presses) -> Outcome? {
   Outcome { ticks: min(ignored.ticks, working.ticks), damage: max(ignored.damage, working.damage) }
 }
 
+// A tick below 0 isn't in the flight, so it has no leftover. No way has a key that early, but the
+// claims are about every tick, and they need a throw that isn't hasty to have no leftovers at all.
+fn is_leftover(press: Int?, works_from: Size) -> Bool {
+  press is some(tick) and 0 <= tick < works_from
+}
+
 fn Rehearsal.without_leftovers(self, presses: Presses) -> Presses {
   Presses {
-    run: if presses.run is some(tick) and 0 <= tick < @run_from { none } else { presses.run },
-    dip: if presses.dip is some(tick) and 0 <= tick < @dip_from { none } else { presses.dip },
+    run: if is_leftover(presses.run, @run_from) { none } else { presses.run },
+    dip: if is_leftover(presses.dip, @dip_from) { none } else { presses.dip },
   }
 }
 
@@ -85,7 +95,8 @@ pub data Sample { presses: Presses, damage: Size }
 data Branch { presses: Presses, catcher: Monkey }
 
 // Tries each key at every multiple of `step` from tick `first` on, or not at all, and returns the
-// presses that catch the egg. It branches at each press, so the ticks before it are played once.
+// presses that catch the egg, as `play` would find them. It branches at each press, so the ticks
+// before it are played once.
 pub fn Rehearsal.survey(self, first: Int, step: Int) -> List<Sample> {
   var branches: List<Branch> = [Branch { presses: Presses {}, catcher: @catcher }]
   var samples = List<Sample>()
@@ -106,14 +117,14 @@ fn Rehearsal.branch_out(self, edit branches: List<Branch>, tick: Int) {
   var runners = branches.filter(branch => branch.presses.run is none)
   for edit runner in runners {
     runner.presses.run = tick
-    if tick >= @run_from { runner.catcher.steer(:right) }
+    if not is_leftover(tick, @run_from) { runner.catcher.steer(:right) }
   }
 
   branches.append(runners)
   var dippers = branches.filter(branch => branch.presses.dip is none)
   for edit dipper in dippers {
     dipper.presses.dip = tick
-    if tick >= @dip_from { dipper.catcher.steer(:down) }
+    if not is_leftover(tick, @dip_from) { dipper.catcher.steer(:down) }
   }
 
   branches.append(dippers)
