@@ -37,24 +37,30 @@ spec fn fits(presses: Presses, run: Window?, dip: Window?, slack: Int) -> Bool {
   is_near(presses.run, run, slack) and is_near(presses.dip, dip, slack)
 }
 
-// Each key comes while the egg is flying, and it's caught for no more than the price.
-spec fn is_as_promised(outcome: Outcome?, presses: Presses, price: Int) -> Bool {
-  outcome is some(caught)
-    and caught.damage <= price
-    and not (presses.run is some(run) and run >= caught.ticks)
-    and not (presses.dip is some(dip) and dip >= caught.ticks)
+// What a way promises for a choice of ticks. Near its windows, that's just a catch. Inside them,
+// each key also comes while the egg is flying, and the catch costs no more than the price.
+type Promise = caught | caught_in_time(price: Int)
+
+spec fn is_as_promised(outcome: Outcome?, presses: Presses, promise: Promise) -> Bool {
+  match promise {
+    :caught => outcome is not none
+    :caught_in_time(price) => outcome is some(caught)
+      and caught.damage <= price
+      and not (presses.run is some(run) and run >= caught.ticks)
+      and not (presses.dip is some(dip) and dip >= caught.ticks)
+  }
 }
 
-// The promise is kept whether the throw is hasty or not.
-spec fn is_always_as_promised(rehearsal: Rehearsal, presses: Presses, price: Int) -> Bool {
-  is_as_promised(rehearsal.play(presses), presses, price)
-    and is_as_promised(rehearsal.without_haste().play(presses), presses, price)
+// A promise is only kept if it holds whether the throw is hasty or not.
+spec fn is_kept(rehearsal: Rehearsal, presses: Presses, promise: Promise) -> Bool {
+  is_as_promised(rehearsal.play(presses), presses, promise)
+    and is_as_promised(rehearsal.without_haste().play(presses), presses, promise)
 }
 
 spec fn Way.is_safe(self, rehearsal: Rehearsal) -> Bool {
   every presses: Presses {
-    (not fits(presses, @run, @dip, 0) or is_as_promised(rehearsal.play(presses), presses, @price))
-      and (not fits(presses, @run, @dip, 5) or rehearsal.play(presses) is not none)
+    (not fits(presses, @run, @dip, 0) or is_kept(rehearsal, presses, :caught_in_time(@price)))
+      and (not fits(presses, @run, @dip, 5) or is_kept(rehearsal, presses, :caught))
   }
 }
 
@@ -64,11 +70,12 @@ spec fn Way.is_safe(self, rehearsal: Rehearsal) -> Bool {
 // Playing every way would take many ticks' time. But each window has one multiple of five, so each
 // safe way has a sample in the survey, and costs at least as much. Once a safe way is found, that
 // rules out most of the rest unplayed.
+//
+// The survey only plays a throw with its leftovers ignored, while the search goes by the worse of
+// that and every arrow working. The worse of the two can't catch an egg that the survey's play
+// misses, or catch it later or for less. So no safe way lacks a sample, and none costs less.
 pub fn best_way(rehearsal: Rehearsal) -> Way? {
   claim if result is some(way) { way.is_safe(rehearsal) }
-
-  // The way and its price would still hold if the throw weren't hasty.
-  claim if result is some(way) { way.is_safe(rehearsal.without_haste()) }
 
   samples = rehearsal.survey(earliest_window, step: window_ticks)
   var search = Search { rehearsal }
@@ -131,9 +138,7 @@ fn presses_near(run: Window?, dip: Window?, slack: Size) -> List<Presses> {
 // Ways overlap, so each rehearsal's outcome is kept for the others.
 type Search { rehearsal: Rehearsal, outcomes: Map<Presses, Outcome?> = Map(), best: Way? = none }
   claim every presses, outcome in @outcomes { outcome == @rehearsal.play_at_worst(presses) }
-  claim if @best is some(way) {
-    way.is_safe(@rehearsal) and way.is_safe(@rehearsal.without_haste())
-  }
+  claim if @best is some(way) { way.is_safe(@rehearsal) }
 
 // Makes this way the best, if it's safe and beats the best so far.
 fn Search.consider(edit self, run: Window?, dip: Window?, least_price: Size) {
@@ -141,7 +146,7 @@ fn Search.consider(edit self, run: Window?, dip: Window?, least_price: Size) {
   if not @is_beaten_by(way) { return }
   inside = presses_near(run, dip, slack: 0)
   for at, presses in inside {
-    invariant every done in inside[..at] { is_always_as_promised(@rehearsal, done, way.price) }
+    invariant every done in inside[..at] { is_kept(@rehearsal, done, :caught_in_time(way.price)) }
 
     damage = @damage_if_in_time(presses) else return
     way.price = max(way.price, damage)
@@ -158,7 +163,7 @@ fn Search.is_beaten_by(self, way: Way) -> Bool {
 
 // Returns none unless the egg is caught, and each key comes while it's still flying.
 fn Search.damage_if_in_time(edit self, presses: Presses) -> Size? {
-  claim if result is some(damage) { is_always_as_promised(@rehearsal, presses, damage) }
+  claim if result is some(damage) { is_kept(@rehearsal, presses, :caught_in_time(damage)) }
 
   caught = try @outcome(presses)
   if presses.run is some(tick) and tick >= caught.ticks { return none }
@@ -168,9 +173,7 @@ fn Search.damage_if_in_time(edit self, presses: Presses) -> Size? {
 
 fn Search.is_forgiving(edit self, run: Window?, dip: Window?) -> Bool {
   claim every presses: Presses {
-    if result and fits(presses, run, dip, 5) {
-      @rehearsal.play(presses) is not none and @rehearsal.without_haste().play(presses) is not none
-    }
+    if result and fits(presses, run, dip, 5) { is_kept(@rehearsal, presses, :caught) }
   }
 
   for presses in presses_near(run, dip, slack: margin) {
