@@ -3,6 +3,7 @@
 import ./coach { Coach }
 import ./flight { Direction }
 import ./motion { Vector, ticks_per_second }
+import ./reason { Verdict }
 import ./relay { Relay }
 
 const tick_time = 1s / ticks_per_second
@@ -37,6 +38,11 @@ pub fn App.time_per_tick(self) -> Duration {
   :flying(flight) = @relay.egg else return tick_time
   is_near = flight.position.distance(@relay.troop[@relay.player].hands()) <= slow_motion_range
   if is_near { tick_time * 2 } else { tick_time }
+}
+
+// Returns none before a run's first catch.
+pub fn App.verdict(self) -> Verdict? {
+  @relay.last_catch.map(last => Verdict.of(last, @coach.had_good_dip()))
 }
 
 type Event = arrow(Direction) | throw | tick

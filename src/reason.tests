@@ -1,4 +1,4 @@
-// Plays catches through the view, and reads the reason for each crack from the bottom line.
+// Most of these play a catch through the view, and read its reason from the bottom line.
 import ./facts { is_true_of }
 import ./flight { Aim, Direction }
 import ./monkey { would_pass_tip }
@@ -8,6 +8,21 @@ import ./rehearsal { Rehearsal }
 import ./relay { deliver }
 import ./screen { Screen, down, key_for, left, right, up }
 import ./way { best_way }
+
+// Takes the egg's velocity as a catcher who's running with it sees it.
+fn verdict_on(x: Int, y: Int, damage: Size) -> Text {
+  catcher = Vector { x: 4000, y: 0 }
+  last = Catch { egg: catcher.plus(Vector { x, y }), catcher, damage }
+  Verdict.of(last, had_good_dip: false).words(is_narrow: false)
+}
+
+test "the verdict names the larger part of the mismatch" {
+  expect verdict_on(900, -900, 0) == "A gentle catch!"
+  expect verdict_on(4000, -2000, 17) == "Crack! +17. It was going faster than you ran."
+  expect verdict_on(-3000, -2000, 11) == "Crack! +11. You were outrunning it."
+  expect verdict_on(0, -5000, 20) == "Crack! +20. It fell hard: dip ↓ just as it lands."
+  expect verdict_on(0, 2300, 2) == "Crack! +2. It was climbing: leap ↑ with it."
+}
 
 // Returns the bottom line after seed 7's first throw.
 fn line_after(keys: [(Int, Str)], has_coach: Bool, size: (Int, Int) = (80, 24)) -> Text {

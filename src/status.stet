@@ -2,9 +2,9 @@
 import extra/term_ui as ui
 import extra/tui { Color, Run, Style }
 import ./coach { Advice, Cue }
-import ./flight { Direction }
 import ./motion { meter }
-import ./relay { Catch, Loss, Relay }
+import ./reason { Verdict }
+import ./relay { Loss, Relay }
 import ./shell { Crack, breaking_damage, catch_damage }
 
 const bar_width = 10
@@ -78,10 +78,10 @@ fn score_runs(relay: Relay, best: Int, is_narrow: Bool) -> List<Run> {
   ]
 }
 
-pub fn advice_line(relay: Relay, advice: Advice, had_good_dip: Bool) {
+pub fn advice_line(relay: Relay, advice: Advice, verdict: Verdict?) {
   line(columns => match advice {
-    :silent => uncoached_runs(relay, had_good_dip, is_narrow: columns < full_line_width)
-    :forecast(price) => forecast_runs(relay, price, had_good_dip, columns)
+    :silent => uncoached_runs(relay, verdict, is_narrow: columns < full_line_width)
+    :forecast(price) => forecast_runs(relay, price, verdict, columns)
     :cues(run, dip) => cue_runs(relay, run, dip)
   })
 }
@@ -118,11 +118,13 @@ fn forecast(price: Size?, damage: Size) -> Run {
   }
 }
 
-fn forecast_runs(relay: Relay, price: Size?, had_good_dip: Bool, columns: Size) -> List<Run> {
+fn forecast_runs(relay: Relay, price: Size?, verdict: Verdict?, columns: Size) -> List<Run> {
   first = forecast(price, relay.shell.damage)
-  endings: List<List<Run>> = if relay.last_catch is some(last) {
-    reasoned = verdict(last, had_good_dip, is_narrow: columns < full_line_width)
-    [[reasoned, plain("  Arrows aim, Space throws.")], [reasoned], [short_verdict(last)]]
+  endings: List<List<Run>> = if verdict is some(last) {
+    is_narrow = columns < full_line_width
+    (reasoned, short) =
+      (verdict_run(last, is_narrow), verdict_run(last.without_reason(), is_narrow))
+    [[reasoned, plain("  Arrows aim, Space throws.")], [reasoned], [short]]
   } else {
     [
       [plain(" Arrows aim, Space throws.  P is for help.")],
@@ -140,10 +142,10 @@ fn forecast_runs(relay: Relay, price: Size?, had_good_dip: Bool, columns: Size) 
   [first]
 }
 
-fn uncoached_runs(relay: Relay, had_good_dip: Bool, is_narrow: Bool) -> List<Run> {
+fn uncoached_runs(relay: Relay, verdict: Verdict?, is_narrow: Bool) -> List<Run> {
   match relay.egg {
-    :held => if relay.last_catch is some(last) {
-      [verdict(last, had_good_dip, is_narrow), plain("  Arrows aim, Space throws.")]
+    :held => if verdict is some(last) {
+      [verdict_run(last, is_narrow), plain("  Arrows aim, Space throws.")]
     } else if is_narrow {
       [plain(" Arrows aim, Space throws, P is for help")]
     } else {
@@ -174,45 +176,8 @@ fn speed_gauge(relay: Relay) -> Run {
   )
 }
 
-// Takes the way that the egg moved as its catcher saw it, whether the egg was the faster of the two
-// along that line, and whether the ↓ cue was `good`.
-table cause(slip: Direction, was_egg_faster: Bool, had_good_dip: Bool) -> (Str, Str) {
-  :right | true  | _     => ("It was going faster", " than you ran")
-  :right | false | _     => ("You ran back too fast", "")
-  :left  | true  | _     => ("It flew backward: run ←", " with it")
-  :left  | false | _     => ("You were outrunning it", "")
-  :up    | true  | _     => ("It was climbing: leap ↑", " with it")
-  :up    | false | _     => ("You fell too fast", "")
-  :down  | true  | true  => ("It fell hard", ", even with a good dip")
-  :down  | true  | false => ("It fell hard: dip ↓", " just as it lands")
-  :down  | false | _     => ("You rose too fast", "")
-}
-
-// Names the branch or else the larger part of the mismatch, so that the player knows what to try
-// next. Returns the words that always fit, and the rest of the sentence.
-fn reason(last: Catch, had_good_dip: Bool) -> (Str, Str) {
-  if last.was_out_of_branch { return ("You ran out of branch", "") }
-  slip = last.egg.minus(last.catcher)
-  (direction, was_egg_faster) = if slip.x.abs() >= slip.y.abs() {
-    (if slip.x > 0 { Direction.right } else { :left }, last.egg.x.abs() > last.catcher.x.abs())
-  } else {
-    (if slip.y > 0 { Direction.up } else { :down }, last.egg.y.abs() > last.catcher.y.abs())
-  }
-
-  cause(direction, was_egg_faster, had_good_dip)
-}
-
-fn short_verdict(last: Catch) -> Run {
-  words = if last.damage == 0 { " A gentle catch!" } else { " Crack! +{last.damage}." }
-  bold(words, color_of_catch(last.damage))
-}
-
-fn verdict(last: Catch, had_good_dip: Bool, is_narrow: Bool) -> Run {
-  short = short_verdict(last)
-  if last.damage == 0 { return short }
-  (gist, rest) = reason(last, had_good_dip)
-  advice = if is_narrow { "{gist}." } else { "{gist}{rest}." }
-  Run { ..short, text: "{short.text} {advice}" }
+fn verdict_run(verdict: Verdict, is_narrow: Bool) -> Run {
+  bold(" {verdict.words(is_narrow)}", color_of_catch(verdict.damage))
 }
 
 // Each help has nine lines, which leaves the bottom line clear on a terminal with 12 rows.

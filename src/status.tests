@@ -1,24 +1,9 @@
 import ./facts { is_true_of }
-import ./flight { Aim }
+import ./flight { Aim, Direction }
 import ./motion { Vector }
 import ./players { aim_at, pass_running, pass_standing, set_aim, throw_and_catch, wait }
 import ./relay { deliver }
 import ./screen { Passes, Screen, down, right }
-
-// Takes the egg's velocity as a catcher who's running with it sees it.
-fn verdict_on(x: Int, y: Int, damage: Size) -> Text {
-  catcher = Vector { x: 4000, y: 0 }
-  last = Catch { egg: catcher.plus(Vector { x, y }), catcher, damage }
-  verdict(last, had_good_dip: false, is_narrow: false).text
-}
-
-test "the verdict names the larger part of the mismatch" {
-  expect verdict_on(900, -900, 0) == " A gentle catch!"
-  expect verdict_on(4000, -2000, 17) == " Crack! +17. It was going faster than you ran."
-  expect verdict_on(-3000, -2000, 11) == " Crack! +11. You were outrunning it."
-  expect verdict_on(0, -5000, 20) == " Crack! +20. It fell hard: dip ↓ just as it lands."
-  expect verdict_on(0, 2300, 2) == " Crack! +2. It was climbing: leap ↑ with it."
-}
 
 test "the record lists every crack" {
   expect crack_record([]) == "No catch left a crack."
@@ -264,9 +249,10 @@ test "every forecast fits on any terminal, with the words that always show after
     deliver(edit relay, Vector { x: 0, y: -speed })
   }
 
+  verdict = relay.last_catch.map(last => Verdict.of(last, had_good_dip: false))
   price: Size? = each(none, some(0), some(5), some(99), some(120))
   for columns in 40..=110 {
-    words = forecast_runs(relay, price, had_good_dip: false, columns).map(run => run.text).join("")
+    words = forecast_runs(relay, price, verdict, columns).map(run => run.text).join("")
     expect words.starts_with("{forecast(price, relay.shell.damage).text}  ")
     expect words.contains(needed) and words.char_count() <= columns
 

@@ -24,7 +24,7 @@ pub fn show(edit app: App, has_color: Bool) {
 
   status.score_line(app.relay, app.best)
   ui.canvas((edit frame) => scene.draw(edit frame, app.relay, app.camera, has_color))
-  status.advice_line(app.relay, app.coach.advice(app.relay), app.coach.had_good_dip())
+  status.advice_line(app.relay, app.coach.advice(app.relay), app.verdict())
   if app.relay.egg is :lost(loss, _) { status.summary(app.relay, loss, app.best) }
   if app.is_paused { status.pause_help() }
 }
