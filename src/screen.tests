@@ -1,6 +1,6 @@
 // Plays the game through its view, in a Session that has no terminal.
 import extra/term_ui as ui
-import extra/tui { Frame }
+import extra/tui { Color, Frame }
 import ./app { App }
 import ./flight { Direction, Flight }
 import ./players { aim_at }
@@ -118,6 +118,13 @@ pub fn Screen.land(edit self) -> (Int, Int)? {
 }
 
 pub fn Screen.shows(edit self, text: Str) -> Bool { @render().text().contains(text) }
+
+pub fn Screen.color_of(edit self, words: Str) -> Color? {
+  runs = @render().runs().flat_map(row => row)
+  runs.first_where(run => run.text.contains(words))?.style.color
+}
+
+pub fn Screen.top_line(edit self) -> Text { @render().text().lines()[0] }
 
 pub fn Screen.bottom_line(edit self) -> Text {
   frame = @render()

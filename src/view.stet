@@ -2,9 +2,12 @@
 import extra/term_ui as ui
 import extra/tui { Key }
 import ./app { App }
+import ./bottom_line
 import ./flight { Direction }
+import ./help
 import ./scene
-import ./status
+import ./summary
+import ./top_line
 
 table arrow_for(direction: Direction) -> Key {
   :left  => :left
@@ -22,11 +25,11 @@ pub fn show(edit app: App, has_color: Bool) {
   if is_letter_pressed('r', 'R') { app.restart() }
   if is_letter_pressed('q', 'Q') { ui.quit() }
 
-  status.score_line(app.relay, app.best)
+  top_line.show(app.relay, app.best)
   ui.canvas((edit frame) => scene.draw(edit frame, app.relay, app.camera, has_color))
-  status.advice_line(app.relay, app.coach.advice(app.relay), app.verdict())
-  if app.relay.egg is :lost(loss, _) { status.summary(app.relay, loss, app.best) }
-  if app.is_paused { status.pause_help() }
+  bottom_line.show(app.relay, app.coach.advice(app.relay), app.verdict())
+  if app.relay.egg is :lost(loss, _) { summary.show(app.relay, loss, app.best) }
+  if app.is_paused { help.show() }
 }
 
 fn play(edit app: App) {

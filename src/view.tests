@@ -1,3 +1,4 @@
+import ./facts { is_true_of }
 import ./flight { Aim }
 import ./players { aim_at, set_aim }
 import ./screen { Columns, Passes, Rows, Screen, down, left, right, up }
@@ -275,4 +276,58 @@ test "the mark is true at every width, as the edge crosses the receiver" {
   var screen = Screen((each(40..=84), each(12, 20)), seed: 5)
   screen.press(up.repeat(5))
   screen.expect_true_mark()
+}
+
+// No terminal that's larger than these has different words.
+type FewColumns = Int where 40 <= it <= 100
+type FewRows = Int where 12 <= it <= 24
+type Stage = holding | flying | over | paused
+
+test "in any game and on any terminal, no words are cut off, and those that I need are there" (
+  seed: Int,
+  columns: FewColumns,
+  rows: FewRows,
+  passes: Passes,
+  stage: Stage,
+  has_coach: Bool,
+) {
+  var screen = Screen((columns, rows), seed)
+  if not has_coach { screen.press("c") }
+  for pass in passes { screen.play(pass) }
+  if stage is :flying | :over { screen.press(" ") }
+  while stage is :over and screen.app.relay.egg is not :lost(_, _) { screen.tick() }
+  if stage is :paused { screen.press("p") }
+
+  relay = screen.app.relay
+  has_cues = has_coach and screen.app.coach.advice(relay) is :cues(_, _)
+  is_crowded = has_coach and columns < 66
+  needed: List<Text> = match stage {
+    :holding => match relay.last_catch {
+      some(last) => [if last.damage == 0 { "A gentle catch!" } else { "Crack! +{last.damage}." }]
+      none if is_crowded => ["P is for help"]
+      none => ["Arrows aim", "Space throws", "P is for help"]
+    }
+    :flying if has_cues => ["Speed gap"]
+    :flying => ["Speed gap", "→ run", "↓ dip"]
+    :over => [
+      "You carried the egg {relay.distance / 1000} m.",
+      "Best {screen.app.best / 1000} m",
+      "R starts again, Q quits.",
+    ]
+    :paused => [
+      "← →", "↑ ↓", "Space", "run with it", "stop", "dip", "leap", "P carries on", "Q quits",
+    ]
+  }
+
+  text = screen.render().text()
+  expect not text.contains("…")
+  for words in needed { expect text.contains(words) }
+  if stage is :holding and relay.last_catch is some(last) and last.damage > 0 and not is_crowded {
+    holder = relay.troop[relay.player]
+    if text.contains("You ran out of branch.") {
+      expect holder.x == holder.bough.tip_x() and last.catcher.x == 0
+    } else {
+      expect is_true_of(text, last.egg, last.catcher)
+    }
+  }
 }
