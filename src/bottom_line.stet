@@ -7,6 +7,10 @@ import ./relay { Relay }
 import ./shell { breaking_damage, catch_damage }
 import ./words { bold, full_line_width, line, plain, width_of }
 
+const aim_hint = "Arrows aim"
+const throw_hint = "Space throws"
+const help_hint = "P is for help"
+
 // A cue's countdown.
 const ticks_per_dot = 4
 const most_dots = 6
@@ -22,11 +26,77 @@ table color_of_catch(damage: Size) -> Color {
 }
 
 pub fn show(relay: Relay, advice: Advice, verdict: Verdict?) {
-  line(columns => match advice {
-    :silent => uncoached_runs(relay, verdict, is_narrow: columns < full_line_width)
-    :forecast(price) => forecast_runs(relay, price, verdict, columns)
-    :cues(run, dip) => cue_runs(relay, run, dip)
+  line(columns => match (advice, relay.egg) {
+    (:forecast(price), _) => holder_runs(forecast(price, relay.shell.damage), verdict, columns)
+    (:cues(run, dip), _) => cue_runs(relay, run, dip)
+    (:silent, :held) => holder_runs(none, verdict, columns)
+    (:silent, :flying(_)) => catcher_runs(relay, is_narrow: columns < full_line_width)
+    // The summary lies over this line, and has the keys.
+    (:silent, :lost(_, _)) => []
   })
+}
+
+fn forecast(price: Size?, damage: Size) -> Run {
+  match price {
+    none => bold(" No safe catch.", :red)
+    some(0) => bold(" Free catch.", :green)
+    some(most) if damage + most >= breaking_damage => bold(" May break: up to {most}.", :red)
+    some(most) => bold(" Costs up to {most}.", color_of_catch(most))
+  }
+}
+
+// The forecast comes first, if the coach is shown, and then the longest ending that fits. From 40
+// columns up, one always does.
+fn holder_runs(forecast_run: Run?, verdict: Verdict?, columns: Size) -> List<Run> {
+  (has_forecast, is_narrow) = (forecast_run is not none, columns < full_line_width)
+  start: List<Run> = if forecast_run is some(first) { [first, plain(" ")] } else { [] }
+  endings = match verdict {
+    some(last) => endings_after_catch(last, has_forecast, is_narrow)
+    none => first_endings(has_forecast, is_narrow)
+  }
+
+  for ending in endings {
+    if width_of(start) + width_of(ending) <= columns { return start + ending }
+  }
+
+  start
+}
+
+// Returns the endings for a run's first throw, from the longest to the shortest.
+fn first_endings(has_forecast: Bool, is_narrow: Bool) -> List<List<Run>> {
+  all_hints = plain(" {aim_hint}, {throw_hint}.  {help_hint}.")
+  if has_forecast {
+    [[all_hints], [plain(" {throw_hint}.  {help_hint}.")], [plain(" {help_hint}.")]]
+  } else if is_narrow {
+    [[plain(" {aim_hint}, {throw_hint}, {help_hint}")]]
+  } else {
+    [[bold(" Aim just over the gold monkey."), plain(" "), all_hints]]
+  }
+}
+
+// The keys are left out first. The reason for a crack only makes way for a forecast.
+fn endings_after_catch(verdict: Verdict, has_forecast: Bool, is_narrow: Bool) -> List<List<Run>> {
+  reasoned = verdict_run(verdict, is_narrow)
+  var endings: List<List<Run>> = [[reasoned, plain("  {aim_hint}, {throw_hint}.")], [reasoned]]
+  if has_forecast {
+    endings.push([verdict_run(verdict.without_reason(), is_narrow)])
+  }
+
+  endings
+}
+
+fn verdict_run(verdict: Verdict, is_narrow: Bool) -> Run {
+  bold(" {verdict.words(is_narrow)}", color_of_catch(verdict.damage))
+}
+
+// A catcher who has no cues is told the keys.
+fn catcher_runs(relay: Relay, is_narrow: Bool) -> List<Run> {
+  gauge = speed_gauge(relay)
+  if is_narrow {
+    [gauge, plain("  → run"), plain("  ↓ dip"), plain("  ↑ leap"), plain("  ← stop")]
+  } else {
+    [gauge, plain("   → run once it's overhead   ↓ dip   ↑ leap   ← stop")]
+  }
 }
 
 // Each part is padded to its greatest width, so that the cues keep their columns.
@@ -52,64 +122,6 @@ fn cue_words(arrow: Str, cue: Cue?) -> Run {
   }
 }
 
-fn forecast(price: Size?, damage: Size) -> Run {
-  match price {
-    none => bold(" No safe catch.", :red)
-    some(0) => bold(" Free catch.", :green)
-    some(most) if damage + most >= breaking_damage => bold(" May break: up to {most}.", :red)
-    some(most) => bold(" Costs up to {most}.", color_of_catch(most))
-  }
-}
-
-fn forecast_runs(relay: Relay, price: Size?, verdict: Verdict?, columns: Size) -> List<Run> {
-  first = forecast(price, relay.shell.damage)
-  endings: List<List<Run>> = if verdict is some(last) {
-    is_narrow = columns < full_line_width
-    (reasoned, short) =
-      (verdict_run(last, is_narrow), verdict_run(last.without_reason(), is_narrow))
-    [[reasoned, plain("  Arrows aim, Space throws.")], [reasoned], [short]]
-  } else {
-    [
-      [plain(" Arrows aim, Space throws.  P is for help.")],
-      [plain(" Space throws.  P is for help.")],
-      [plain(" P is for help.")],
-    ]
-  }
-
-  // This takes the longest ending that fits, and from 40 columns up the shortest always does.
-  for ending in endings {
-    runs = [first, plain(" ")] + ending
-    if width_of(runs) <= columns { return runs }
-  }
-
-  [first]
-}
-
-fn uncoached_runs(relay: Relay, verdict: Verdict?, is_narrow: Bool) -> List<Run> {
-  match relay.egg {
-    :held => if verdict is some(last) {
-      [verdict_run(last, is_narrow), plain("  Arrows aim, Space throws.")]
-    } else if is_narrow {
-      [plain(" Arrows aim, Space throws, P is for help")]
-    } else {
-      [
-        bold(" Aim just over the gold monkey."),
-        plain("  Arrows aim, Space throws.  P is for help."),
-      ]
-    }
-    :flying(_) => {
-      gauge = speed_gauge(relay)
-      if is_narrow {
-        [gauge, plain("  → run"), plain("  ↓ dip"), plain("  ↑ leap"), plain("  ← stop")]
-      } else {
-        [gauge, plain("   → run once it's overhead   ↓ dip   ↑ leap   ← stop")]
-      }
-    }
-    // The summary lies over this line, and has the keys.
-    :lost(_, _) => []
-  }
-}
-
 fn speed_gauge(relay: Relay) -> Run {
   :flying(flight) = relay.egg else panic("only a flying egg has a speed gap")
   difference = flight.velocity.distance(relay.troop[relay.player].velocity())
@@ -117,8 +129,4 @@ fn speed_gauge(relay: Relay) -> Run {
     " Speed gap {(F64(difference) / F64(meter)).to_fixed(1)} m/s",
     color_of_catch(catch_damage(difference)),
   )
-}
-
-fn verdict_run(verdict: Verdict, is_narrow: Bool) -> Run {
-  bold(" {verdict.words(is_narrow)}", color_of_catch(verdict.damage))
 }

@@ -62,9 +62,10 @@ test "every forecast fits on any terminal, with the words that always show after
 
   verdict = relay.last_catch.map(last => Verdict.of(last, had_good_dip: false))
   price: Size? = each(none, some(0), some(5), some(99), some(120))
+  first = forecast(price, relay.shell.damage)
   for columns in 40..=110 {
-    words = forecast_runs(relay, price, verdict, columns).map(run => run.text).join("")
-    expect words.starts_with("{forecast(price, relay.shell.damage).text}  ")
+    words = holder_runs(first, verdict, columns).map(run => run.text).join("")
+    expect words.starts_with("{first.text}  ")
     expect words.contains(needed) and words.char_count() <= columns
 
     // The other words follow where there's room.
