@@ -1,13 +1,14 @@
 // Draws a run as a picture.
 import extra/tui { Color, Frame, Style }
+import ./close_up
 import ./flight { Flight }
 import ./forest
 import ./monkey { Monkey }
 import ./motion { Vector, meter }
 import ./picture { Picture }
-import ./portrait
 import ./relay { Relay }
 import ./sprites
+import ./surface
 
 const pixel = 250  // in millimeters
 
@@ -204,17 +205,17 @@ fn draw_monkey(edit picture: Picture, window: Window, relay: Relay, index: Size,
 // It goes in the top right corner, or else just to the left of the area that has to stay clear.
 fn draw_close_up(edit picture: Picture, relay: Relay, keep_clear: Area?, has_color: Bool) {
   (right, top) = (picture.width - 3, picture.height - 3)
-  corner = Area { left: right + 1 - portrait.width, right, bottom: top + 1 - portrait.height, top }
+  corner = Area { left: right + 1 - surface.width, right, bottom: top + 1 - surface.height, top }
   left = if keep_clear is some(area) and area.is_near(corner) {
-    area.left - portrait.width
+    area.left - surface.width
   } else {
     corner.left
   }
 
   if has_color {
-    portrait.draw(edit picture, left, corner.bottom, relay.shell.cracks)
+    close_up.draw(edit picture, left, corner.bottom, relay.shell.cracks)
   } else {
-    portrait.draw_without_color(edit picture, left, corner.bottom, relay.shell.cracks)
+    close_up.draw_without_color(edit picture, left, corner.bottom, relay.shell.cracks)
   }
 }
 

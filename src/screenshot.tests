@@ -1,7 +1,7 @@
 // Reads the picture back from a frame, as a player would see it.
 import extra/tui { Color, Frame }
+import ./close_up
 import ./picture { Picture }
-import ./portrait
 import ./shell { Crack }
 import ./sprites
 
@@ -137,7 +137,7 @@ pub fn Screenshot.is_plain_pointer(self, tip: (Int, Int)) -> Bool {
 }
 
 pub fn Screenshot.has_close_up(self, cracks: [Crack]) -> Bool {
-  @find((edit picture) => portrait.draw(edit picture, 0, 0, cracks)).size > 0
+  @find((edit picture) => close_up.draw(edit picture, 0, 0, cracks)).size > 0
 }
 
 // Returns the words of each mark that points out of the screen at its left or right edge, and the

@@ -17,6 +17,24 @@ pub const leaves: [Str] = ["..gg", "ggg.", ".ggg"]
 pub const egg: [Str] = [".ww.", "wwww", "wwww", "wwws", ".ss."]
 pub const broken_egg: [Str] = ["w.....w", "ww.y.ws", ".syyys.", "...y..."]
 
+// Its outline is also where cracks can go.
+pub const egg_close_up: [Str] = [
+  "....www....",
+  "...wwwww...",
+  "..wwwwwww..",
+  ".wwwwwwwws.",
+  ".wwwwwwwws.",
+  "wwwwwwwwwws",
+  "wwwwwwwwwws",
+  "wwwwwwwwwws",
+  "wwwwwwwwwss",
+  "wwwwwwwwwss",
+  "swwwwwwwsss",
+  ".sswwwssss.",
+  "..sssssss..",
+  "...sssss...",
+]
+
 // The tip of her beak is at the right edge, three rows up.
 pub const bird_wings_up: [Str] = [
   "..mm...........",

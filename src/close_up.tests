@@ -1,10 +1,12 @@
 // Reads the close-up back from the screen, in color and without.
 import extra/tui { Frame }
+import ./facts { is_clear_crack }
 import ./flight { Aim }
 import ./players { pass_standing, set_aim }
 import ./screen { Passes, Screen, down }
 import ./screenshot { Screenshot, close_up_in, crack_black, shell_shadow, shell_white }
 import ./shell { Shell }
+import ./surface { height, is_on_shell, width }
 
 // These are the sizes of terminal that show the close-up.
 type Columns = Int where 60 <= it <= 250
@@ -13,7 +15,7 @@ type Rows = Int where 20 <= it <= 72
 // Expects that the colored close-up has just these cracks, and that the plain one has gaps just
 // there. Returns the gaps.
 fn expect_cracks(colored: Screenshot, plain: Screenshot, cracks: [Crack]) -> List<(Int, Int)> {
-  egg = intact_pixels([])
+  egg = sound_shell.keys()
   corners = colored.pixels_where((left, bottom) => {
     egg.all(
       ((x, y)) => [shell_white, shell_shadow, crack_black].has(
@@ -25,7 +27,7 @@ fn expect_cracks(colored: Screenshot, plain: Screenshot, cracks: [Crack]) -> Lis
   expect corners.size == 1
   (left, bottom) = corners[0]
   dark = egg.filter(((x, y)) => colored.color_at(left + x, bottom + y) == crack_black)
-  expect dark.sorted() == cracked_pixels(cracks).sorted()
+  expect dark.sorted() == Surface.of(cracks).cracked.sorted()
   for (x, y) in egg {
     expect plain.is_wholly(left + x, bottom + y, is_filled: not dark.has((x, y)))
 
@@ -47,29 +49,6 @@ fn Screen.crack_dots(edit self) -> List<(Int, Int)> {
 fn Screen.expect_true_close_up(edit self) {
   length = @app.relay.shell.cracks.sum(crack => (crack.damage + 2) / 3)
   expect @crack_dots().size == min(length, 120)
-}
-
-// Returns the dots that can be reached from `start`, through sides or corners.
-fn joined_to(start: (Int, Int), dots: [(Int, Int)]) -> List<(Int, Int)> {
-  var reached: List<(Int, Int)> = [start], at = 0
-  while at < reached.size {
-    (x, y) = reached[at]
-    for dot in dots {
-      if (dot.0 - x).abs() <= 1 and (dot.1 - y).abs() <= 1 { reached.push_unique(dot) }
-    }
-
-    at += 1
-  }
-
-  reached
-}
-
-fn is_inside_rim(dot: (Int, Int)) -> Bool {
-  [(-1, 0), (1, 0), (0, -1), (0, 1)].all(((x, y)) => is_on_shell(dot.0 + x, dot.1 + y))
-}
-
-fn is_clear_crack(dots: [(Int, Int)]) -> Bool {
-  dots.any(dot => is_inside_rim(dot)) and joined_to(dots[0], dots).size == dots.size
 }
 
 test "a bad catch leaves a long crack, which is joined up and isn't just on the rim" {
@@ -112,34 +91,6 @@ test "each catch adds its own dots, and leaves the earlier ones where they were"
     expect is_clear_crack(dots.filter(dot => not earlier.has(dot)))
     earlier = dots
     screen.tick(60)
-  }
-}
-
-type Cost = Int where 1 <= it <= 150
-type Catches = List<(u16, Cost)> where it.size <= 6
-type Chips = Int where 0 <= it <= 99
-
-// A run's small cracks can leave the shell in pieces, and then the large ones have to find room.
-test "any crack has its own dots, which are joined up and off the rim if there's room" (
-  start: Int,
-  chips: Chips,
-  catches: Catches,
-) {
-  set_time_limit(120s)
-  var cracks = List.filled_by(each(0, chips), at => Crack { distance: start +% at, damage: 1 })
-  for (distance, damage) in catches { cracks.push(Crack { distance, damage }) }
-
-  var earlier = List<(Int, Int)>()
-  for at, crack in cracks {
-    (intact, all) = (intact_pixels(earlier), cracked_pixels(cracks[..=at]))
-    dots = all.strip_prefix(earlier) else panic("an earlier crack moved")
-    length = min((crack.damage + 2) / 3, intact.size)
-    expect dots.size == length and Set.of(dots).size == length and dots.all(dot => intact.has(dot))
-    if not is_clear_crack(dots) {
-      expect not intact.any(dot => is_inside_rim(dot) and joined_to(dot, intact).size >= length)
-    }
-
-    earlier = all
   }
 }
 
