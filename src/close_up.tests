@@ -1,12 +1,11 @@
 // Reads the close-up back from the screen, in color and without.
-import extra/tui { Frame }
 import ./facts { is_clear_crack }
 import ./flight { Aim }
 import ./players { pass_standing, set_aim }
 import ./screen { Passes, Screen, down }
 import ./screenshot { Screenshot, close_up_in, crack_black, shell_shadow, shell_white }
 import ./shell { Shell }
-import ./surface { height, is_on_shell, width }
+import ./surface { is_on_shell }
 
 // These are the sizes of terminal that show the close-up.
 type Columns = Int where 60 <= it <= 250

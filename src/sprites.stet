@@ -17,6 +17,9 @@ pub const leaves: [Str] = ["..gg", "ggg.", ".ggg"]
 pub const egg: [Str] = [".ww.", "wwww", "wwww", "wwws", ".ss."]
 pub const broken_egg: [Str] = ["w.....w", "ww.y.ws", ".syyys.", "...y..."]
 
+// A flying egg is drawn from this many pixels below its place.
+pub const egg_underside = 2
+
 // Its outline is also where cracks can go.
 pub const egg_close_up: [Str] = [
   "....www....",
