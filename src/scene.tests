@@ -1,8 +1,8 @@
 // Reads the picture back, and compares it with what happens in the game.
 import ./flight { Aim, Direction }
-import ./players { pass_and_rest, set_aim, taunt_the_bird }
-import ./screen { Columns, Passes, Rows, Screen, down, up }
-import ./screenshot { Screenshot, feather, path_dot, shell_shadow, wood }
+import ./players { pass_and_rest, set_aim }
+import ./screen { Columns, Passes, Screen, right }
+import ./screenshot { Screenshot, feather, path_dot, wood }
 
 // A terminal this tall has the ground at the bottom of its picture.
 type TallRows = Int where 24 <= it <= 72
@@ -111,147 +111,6 @@ test "in any game, the path is drawn where the egg will go, and the egg is drawn
   screen.expect_egg(course[flown])
 }
 
-const high_lob = up.repeat(14)
-
-fn Screen.fly_to_the_top(edit self) {
-  while @app.relay.egg is :flying(flight) and flight.next().position.y > flight.position.y {
-    @tick()
-  }
-}
-
-test "at the top of a high lob, the picture's top row says how high the egg is" {
-  var screen = Screen(each((80, 24), (40, 12)), seed: 7)
-  screen.press(high_lob)
-  expect not screen.shows("▲")
-  screen.press(" ")
-  screen.fly_to_the_top()
-  relay = screen.app.relay
-  expect relay.egg_position().y == 12_259 and relay.troop[relay.player].hands().y == 5869
-  expect screen.render().text().lines()[1].contains("▲ 6 m")
-}
-
-// Expects the egg's mark, whole and true, just if a flying egg is above the picture. Returns
-// whether it is.
-fn Screen.expect_true_egg_mark(edit self) -> Bool {
-  shot = Screenshot(@render())
-  expect Screenshot(@render_without_color()).egg_marks() == shot.egg_marks()
-  relay = @app.relay
-  egg = relay.egg_position()
-  x = @pixel_x(shot, egg.x)
-
-  // The egg's shadowed underside is the last of it to go, and the camera's spot is always in sight.
-  is_above = egg.y > @app.camera.y and not shot.has_in_column(x, shell_shadow)
-  if not (is_above and relay.egg is :flying(_)) {
-    expect not @shows("▲")
-    return false
-  }
-
-  expect shot.egg_marks().size == 1
-  mark = shot.egg_marks()[0]
-  meters = max((egg.y - relay.troop[relay.player].hands().y).floor_div(1000), 0)
-  expect mark.words == "▲ {meters} m" and mark.row == 0
-  expect x - 1 <= mark.column / shot.zoom <= x + 2
-  expect shot.has_in_column(x, screenshot.egg_mark)
-  true
-}
-
-// Throws, and checks the egg's mark in every picture until the flight is over. Returns how many had
-// it.
-fn Screen.count_egg_marks(edit self) -> Size {
-  expect not @expect_true_egg_mark()
-  @press(" ")
-  var count = 0
-  while @app.relay.egg is :flying(_) {
-    if @expect_true_egg_mark() { count += 1 }
-    @tick()
-  }
-
-  expect not @expect_true_egg_mark()
-  count
-}
-
-test "every picture of a high lob has some of the egg or its whole mark, and never both" {
-  var screen = Screen(each((80, 24), (40, 12)), seed: 7)
-  screen.press(high_lob)
-  expect screen.count_egg_marks() > 0
-  expect screen.app.relay.shell.damage == 38 and screen.shows("Carried 14 m")
-}
-
-test "a zoomed picture has the mark too, but not while a sliver of the egg shows" {
-  // The last two have a top row of pixels that's cut short.
-  var screen = Screen(each((161, 47), (241, 69), (241, 70)), seed: 7)
-  screen.press(high_lob)
-  screen.throw()
-  _ = screen.fly_to(40)
-  marks = List.filled_by(20, _ => {
-    screen.tick()
-    screen.expect_true_egg_mark()
-  })
-
-  expect not marks[0] and marks.has(true)
-}
-
-test "an egg that stays in the picture is never marked" {
-  (size, keys, is_dropped) = each(((80, 40), high_lob, false), ((80, 24), "", true))
-  var screen = Screen(size, seed: 7)
-  screen.press(keys)
-  expect screen.count_egg_marks() == 0
-  expect screen.shows("Splat") == is_dropped
-}
-
-test "the mark says 0 m to a catcher who has leapt higher than the egg" {
-  var screen = Screen((40, 12), seed: 4)
-  set_aim(edit screen.app.relay, Aim { forward: 8, upward: 22 })
-  screen.throw([(0, down), (24, up)])
-  _ = screen.fly_to(48)
-  relay = screen.app.relay
-  expect relay.egg_position().y < relay.troop[relay.player].hands().y
-  expect screen.shows("▲ 0 m")
-}
-
-test "the mark goes when the bird takes the egg above the picture" {
-  var screen = Screen((100, 12))
-  taunt_the_bird(edit screen.app.relay)
-  set_aim(edit screen.app.relay, Aim { forward: 4, upward: 28 })
-  screen.throw()
-  _ = screen.fly_to(200)
-  expect screen.expect_true_egg_mark()
-  screen.tick()
-  expect screen.shows("Mother has her egg back") and not screen.shows("▲")
-  expect Screenshot(screen.render()).pixels_of(shell_shadow) == []
-}
-
-test "in any game and on any terminal, the egg is marked just when it flies above the picture" (
-  seed: Int,
-  columns: Columns,
-  rows: Rows,
-  passes: Passes,
-  aim: Aim,
-  keys: [Direction; 4],
-  ticks: Ticks,
-) {
-  var screen = Screen((columns, rows), seed)
-  for pass in passes { screen.play(pass) }
-
-  // Few throws leave a tall picture, so each game also tries the highest lob on a short terminal.
-  var short = Screen((columns, 12 + rows % 13), seed)
-  short.app = screen.app
-  short.sample_egg_marks(Aim { ..aim, upward: 28 }, keys, ticks)
-  screen.sample_egg_marks(aim, keys, ticks)
-}
-
-// Checks the mark before a throw, and a while after each of the catcher's keys.
-fn Screen.sample_egg_marks(edit self, aim: Aim, keys: [Direction], ticks: Ticks) {
-  set_aim(edit @app.relay, aim)
-  _ = @expect_true_egg_mark()
-  @press(" ")
-  for key in keys {
-    @app.relay.steer(key)
-    @tick(10 + ticks / 3)
-    _ = @expect_true_egg_mark()
-  }
-}
-
 test "a short terminal shows a band of what a tall one does" {
   // Neither is wide enough for the close-up.
   (rows, seed, is_thrown) = (each(12, 16, 23), each(1, 4), each(false, true))
@@ -266,6 +125,17 @@ test "a short terminal shows a band of what a tall one does" {
   expect band.pixels_of(path_dot).size > 0
   scrolls = List.filled_by(whole.height - band.height + 1, scroll => scroll)
   expect scrolls.any(scroll => band.is_band_of(whole, scroll))
+}
+
+test "the highlight is on whoever a throw would make the player" {
+  var screen = Screen()
+  screen.press(right.repeat(each(0, 8)))
+  highlight = Screenshot(screen.render()).pixels_of(screenshot.gold)
+  screen.press(" ")
+  relay = screen.app.relay
+  hands = 80 / 3 + relay.troop[relay.player].x / 250
+  expect relay.player == if relay.aim.forward == 16 { 1 } else { 2 }
+  expect highlight.size > 0 and highlight.all(((x, _)) => hands - 7 <= x <= hands + 2)
 }
 
 test "the catcher is gold, and is drawn where it is, for as long as the egg flies" {

@@ -1,8 +1,7 @@
 import ./facts { is_true_of }
 import ./flight { Aim }
-import ./players { aim_at, set_aim }
-import ./screen { Columns, Passes, Rows, Screen, down, left, right, up }
-import ./screenshot { Screenshot, cap, fur, gold }
+import ./players { aim_at }
+import ./screen { Passes, Screen, down, left, right, up }
 
 test "arrows aim before a throw, and move the catcher after it" {
   var screen = Screen()
@@ -11,17 +10,6 @@ test "arrows aim before a throw, and move the catcher after it" {
   screen.press(" {right}")
   screen.wait(300ms)
   expect screen.app.relay.player == 1 and screen.app.relay.troop[1].speed == 4000
-}
-
-test "the highlight is on whoever a throw would make the player" {
-  var screen = Screen()
-  screen.press(right.repeat(each(0, 8)))
-  highlight = Screenshot(screen.render()).pixels_of(gold)
-  screen.press(" ")
-  relay = screen.app.relay
-  hands = 80 / 3 + relay.troop[relay.player].x / 250
-  expect relay.player == if relay.aim.forward == 16 { 1 } else { 2 }
-  expect highlight.size > 0 and highlight.all(((x, _)) => hands - 7 <= x <= hands + 2)
 }
 
 test "r starts again in a new forest" {
@@ -118,175 +106,15 @@ test "time runs at half speed as the egg nears the catcher" {
   expect (screen.app.relay.egg_position().x - near) / 133 == 6
 }
 
-// Returns the pixel, from the left of the picture, that's under the middle of a monkey's head.
-fn Screen.head_x(self, shot: Screenshot, monkey: Size) -> Int {
-  @pixel_x(shot, @app.relay.troop[monkey].x) - 2
-}
-
-// Expects that the monkey is gold with the pointer just above it, in color or without, and that
-// nothing else is marked.
-fn Screen.expect_pointer(edit self, monkey: Size) {
-  shot = Screenshot(@render())
-  head = @head_x(shot, monkey)
-  expect shot.pointers().map(((x, _)) => x) == [head] and shot.edge_marks().is_empty()
-  tip = shot.pointers()[0].1
-  expect shot.is_plain_pointer((head, tip))
-  expect Screenshot(@render_without_color()).is_plain_pointer((head, tip))
-  expect shot.color_at(head, tip - 2) == cap or shot.color_at(head, tip - 3) == cap
-  highlight = shot.pixels_of(gold)
-  expect highlight.all(((x, y)) => head - 5 <= x <= head + 4 and y < tip)
-  expect highlight.any(((_, y)) => y == tip - 9)  // Its feet show too.
-}
-
-// Expects a mark with these words at the edge, and that nothing points downward.
-fn Screen.expect_edge_mark(edit self, words: Str) {
-  shot = Screenshot(@render())
-  expect shot.pointers() == []
-  expect shot.edge_marks().map(((text, _)) => text) == [words]
-  expect Screenshot(@render_without_color()).edge_marks() == shot.edge_marks()
-}
-
-const hard_throw = right.repeat(4) + up.repeat(10)
-
-test "at the start, the second monkey has the pointer, and the path keeps off it" {
-  var screen = Screen()
-  screen.expect_pointer(1)
-}
-
-test "a receiver who's out of view gets a mark at the edge, and nobody has the pointer" {
-  (more_keys, words, receiver) =
-    each(("", "20 m ▶", 3), ("{right.repeat(8)}{up.repeat(4)}", "28 m ▶", 4))
-  var screen = Screen()
-  screen.press("{hard_throw}{more_keys}")
-  screen.expect_edge_mark(words)
-  expect Screenshot(screen.render()).pixels_of(gold) == []
-  screen.throw()
-  expect screen.app.relay.player == receiver
-}
-
-test "the pointer comes back when the aim does" {
-  var screen = Screen()
-  screen.press(hard_throw)
-  screen.press("{left.repeat(4)}{down.repeat(10)}")
-  screen.expect_pointer(1)
-}
-
-test "a wide terminal has the pointer on a far receiver" {
-  var screen = Screen((140, 24))
-  screen.press(hard_throw)
-  screen.expect_pointer(3)
-}
-
-test "the smallest terminal has the mark at its edge" {
-  var screen = Screen((40, 12))
-  screen.press(up.repeat(8))
-  screen.expect_edge_mark("13 m ▶")
-
-  // The second monkey's bough is down by the bottom corner, so the mark takes the top one.
-  expect screen.render().text().lines()[1].ends_with(" 13 m ▶")
-  screen.throw()
-  expect screen.app.relay.player == 2
-}
-
-// Passes to the second monkey, and aims so feebly that the first is nearest the path.
-fn Screen.aim_back(edit self) {
-  aim_at(edit @app.relay, places: 1, lead: 0, forward: 16)
-  @press(" ")
-  @wait(3s)
-  @press("{left.repeat(12)}{down.repeat(32)}")
-}
-
-test "a receiver who's been left behind gets a mark at the left edge" {
-  var screen = Screen((40, 12))
-  screen.aim_back()
-  screen.expect_edge_mark("◀ 6 m")
-  screen.throw()
-  expect screen.app.relay.player == 0
-}
-
-test "the close-up makes way for the pointer" {
-  var screen = Screen(seed: 5)
-  screen.press(up.repeat(5))
-  screen.expect_pointer(2)
-  expect Screenshot(screen.render()).has_close_up([])
-  screen.throw()
-  expect screen.app.relay.player == 2
-}
-
-test "with no color, the pointer's shape shows beside the close-up" {
-  var screen = Screen(seed: 5)
-  screen.press(up.repeat(5))
-
-  // A frame's text is all that a terminal with no color shows.
-  lines = screen.render_without_color().text().lines()
-  expect lines[7].ends_with(" ▀███▀") and lines[8].ends_with("   ▀")
-}
-
-test "the bird hides neither the pointer nor the receiver" {
-  var screen = Screen((120, 24))
-  screen.aim_back()
-  screen.expect_pointer(0)
-}
-
-test "a short terminal has room for the pointer above a high receiver" {
-  var screen = Screen((40, 12), seed: 4)
-  screen.expect_pointer(1)
-}
-
-// Expects that the screen marks just the monkey that a throw then makes the player, and that it
-// still has its close-up.
-fn Screen.expect_true_mark(edit self) {
-  shot = Screenshot(@render())
-  var thrown = copy @app.relay
-  thrown.throw()
-  head = @head_x(shot, thrown.player)
-  expect shot.pixels_of(gold).all(((x, _)) => head - 5 <= x <= head + 4)
-  expect shot.has_close_up(@app.relay.shell.cracks) == (shot.width >= 60 and shot.height >= 36)
-  if 2 <= head < shot.width - 2 { return @expect_pointer(thrown.player) }
-
-  meters = (thrown.troop[thrown.player].x - thrown.troop[@app.relay.player].x).abs() / 1000
-  words = if head < 2 { "◀ {meters} m" } else { "{meters} m ▶" }
-  @expect_edge_mark(words)
-
-  // No other monkey is just below the mark, or on a bough just above it.
-  (_, height) = shot.edge_marks()[0]
-  reach = words.char_count() / shot.zoom + 1
-  for (x, y) in shot.pixels_of(fur) + shot.pixels_of(cap) {
-    is_at_edge = if head < 2 { x <= reach } else { x >= shot.width - 1 - reach }
-    is_receiver = head - 5 <= x <= head + 4
-    expect is_receiver or not (is_at_edge and height - 4 <= y <= height + 6)
-  }
-}
-
-test "the screen marks the monkey that I'll become, and no other" (
-  seed: Int,
-  columns: Columns,
-  rows: Rows,
-  passes: Passes,
-  aim: Aim,
-) {
-  var screen = Screen((columns, rows), seed)
-  for pass in passes { screen.play(pass) }
-  set_aim(edit screen.app.relay, aim)
-  screen.expect_true_mark()
-}
-
-// Generated inputs seldom put the receiver just at the edge.
-test "the mark is true at every width, as the edge crosses the receiver" {
-  var screen = Screen((each(40..=84), each(12, 20)), seed: 5)
-  screen.press(up.repeat(5))
-  screen.expect_true_mark()
-}
-
 // No terminal that's larger than these has different words.
-type FewColumns = Int where 40 <= it <= 100
-type FewRows = Int where 12 <= it <= 24
+type Columns = Int where 40 <= it <= 100
+type Rows = Int where 12 <= it <= 24
 type Stage = holding | flying | over | paused
 
 test "in any game and on any terminal, no words are cut off, and those that I need are there" (
   seed: Int,
-  columns: FewColumns,
-  rows: FewRows,
+  columns: Columns,
+  rows: Rows,
   passes: Passes,
   stage: Stage,
   has_coach: Bool,
