@@ -1,7 +1,7 @@
 // What lies around a run: the camera, the pace of time, the best score, the coach, and starting
 // again.
+import ./arrow { Arrow }
 import ./coach { Coach }
-import ./flight { Direction }
 import ./motion { Vector, ticks_per_second }
 import ./reason { Verdict }
 import ./relay { Relay }
@@ -45,13 +45,13 @@ pub fn App.verdict(self) -> Verdict? {
   @relay.last_catch.map(last => Verdict.of(last, @coach.had_good_dip()))
 }
 
-type Event = arrow(Direction) | throw | tick
+type Event = arrow(Arrow) | throw | tick
 
 // Returns the run after an event, with no coach about. Only the claims use it.
 fn uncoached(relay: Relay, event: Event) -> Relay {
   var after = copy relay
   match event {
-    :arrow(direction) => after.steer(direction)
+    :arrow(arrow) => after.steer(arrow)
     :throw => after.throw()
     :tick => after.tick()
   }
@@ -59,15 +59,15 @@ fn uncoached(relay: Relay, event: Event) -> Relay {
   after
 }
 
-pub fn App.steer(edit self, direction: Direction) {
-  claim identical(@relay, uncoached(old @relay, :arrow(direction)))
+pub fn App.steer(edit self, arrow: Arrow) {
+  claim identical(@relay, uncoached(old @relay, :arrow(arrow)))
 
   // Not even a cue notices a leftover.
-  claim if (old @relay).is_leftover(direction) { identical(self, old self) }
+  claim if (old @relay).is_leftover(arrow) { identical(self, old self) }
 
   // The last flight's cues still matter while the egg is held, so an aiming press mustn't count.
-  if @relay.egg is :flying(_) and not @relay.is_leftover(direction) { @coach.note_arrow(direction) }
-  @relay.steer(direction)
+  if @relay.egg is :flying(_) and not @relay.is_leftover(arrow) { @coach.note_arrow(arrow) }
+  @relay.steer(arrow)
 }
 
 pub fn App.throw(edit self) {
@@ -92,7 +92,7 @@ pub fn App.tick(edit self) {
 pub fn App.restart(edit self) {
   claim @best == old @best and @coach.is_on == old @coach.is_on
   claim @relay.is_holding(0) and @relay.distance == 0 and @relay.shell.damage == 0
-  claim every direction: Direction { @relay.works_from(direction) == 0 }
+  claim every arrow: Arrow { @relay.works_from(arrow) == 0 }
 
   self = App { ..App.new(@seed +% 1), best: @best, coach: @coach }
 }

@@ -1,4 +1,4 @@
-import ./flight { Direction }
+import ./arrow { Arrow }
 import ./motion { Vector }
 import ./players { aim_at, pass_standing }
 import ./relay { deliver }
@@ -7,7 +7,7 @@ import ./screen { Screen, down, right }
 test "the speed gap is how fast the egg moves as the catcher sees it, however the catcher moves" {
   var screen = Screen(), has_moved = false
   screen.press(" ")
-  screen.app.relay.steer(each(Direction.right, :up, :down))
+  screen.app.relay.steer(each(Arrow.right, :up, :down))
   while screen.app.relay.egg is :flying(flight) {
     catcher = screen.app.relay.troop[1].velocity()
     (across, up) = (F64(flight.velocity.x - catcher.x), F64(flight.velocity.y - catcher.y))

@@ -1,5 +1,5 @@
 // What the coach has to say about a run. It only ever reads the run, so it can't change one.
-import ./flight { Direction }
+import ./arrow { Arrow }
 import ./rehearsal { Presses, Rehearsal }
 import ./relay { Relay }
 import ./way { Way, Window, best_way }
@@ -33,9 +33,9 @@ pub fn Coach.note_throw(edit self, relay: Relay) {
 
 pub fn Coach.note_tick(edit self) { @ticks += 1 }
 
-pub fn Coach.note_arrow(edit self, direction: Direction) {
-  if direction is :right and @presses.run is none { @presses.run = @ticks }
-  if direction is :down and @presses.dip is none { @presses.dip = @ticks }
+pub fn Coach.note_arrow(edit self, arrow: Arrow) {
+  if arrow is :right and @presses.run is none { @presses.run = @ticks }
+  if arrow is :down and @presses.dip is none { @presses.dip = @ticks }
 }
 
 pub fn Coach.advice(edit self, relay: Relay) -> Advice {

@@ -35,13 +35,13 @@ test "the forecast follows the bird, though nothing else has moved" {
   expect screen.bottom_line().starts_with(" No safe catch. ")
 }
 
-type Nudges = List<Direction?> where it.size <= 12
+type Nudges = List<Arrow?> where it.size <= 12
 
 test "the forecast is never out of date, as boughs bounce and I aim" (game: Game, nudges: Nudges) {
   var screen = game.screen()
   for nudge in nudges {
     match nudge {
-      some(direction) => screen.press(key_for(direction))
+      some(arrow) => screen.press(key_for(arrow))
       none => screen.tick()
     }
 
@@ -311,7 +311,7 @@ test "after a hasty throw too, each key at NOW catches the egg for no more than 
   expect screen.obey_cues([delay, delay]) is some(cost) and cost <= price
 }
 
-fn price_of(relay: Relay, hasty_arrow: Direction?) -> Size? {
+fn price_of(relay: Relay, hasty_arrow: Arrow?) -> Size? {
   var coach = Coach.new(), thrower = copy relay
   set_hasty_arrow(edit thrower, hasty_arrow)
   :forecast(price) = coach.advice(thrower) else panic("the egg is held")
@@ -320,7 +320,7 @@ fn price_of(relay: Relay, hasty_arrow: Direction?) -> Size? {
 
 fn expect_no_lure(relay: Relay) {
   settled = price_of(relay, none)
-  for arrow in Direction.all {
+  for arrow in Arrow.all {
     hasty = price_of(relay, arrow) else continue
     expect settled is some(price) and price <= hasty
   }
@@ -370,7 +370,7 @@ test "a key that arrives just as its window closes is called late, and still cat
 }
 
 type Ticks = Int where 1 <= it <= 40
-type Move = arrow(Direction) | throw | wait(Ticks) | toggle
+type Move = arrow(Arrow) | throw | wait(Ticks) | toggle
 type Moves = List<Move> where it.size <= 40
 
 test "the same keys give the same run, with the coach on, off or not there at all" (
@@ -381,9 +381,9 @@ test "the same keys give the same run, with the coach on, off or not there at al
   var bare = copy screen.app.relay
   for move in moves {
     match move {
-      :arrow(direction) => {
-        screen.press(key_for(direction))
-        bare.steer(direction)
+      :arrow(arrow) => {
+        screen.press(key_for(arrow))
+        bare.steer(arrow)
       }
       :throw => {
         screen.press(" ")

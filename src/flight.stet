@@ -1,4 +1,5 @@
 // Aiming a throw, and how the egg flies.
+import ./arrow { Arrow }
 import ./motion { Vector, per_tick }
 
 // This is far below real gravity, so that a throw lasts long enough to run under.
@@ -11,10 +12,8 @@ type Upward = Int where -4 <= it <= 28
 
 pub data Aim { forward: Forward = 16, upward: Upward = 14 }
 
-pub type Direction = left | right | up | down
-
-pub fn Aim.nudge(edit self, direction: Direction) {
-  match direction {
+pub fn Aim.nudge(edit self, arrow: Arrow) {
+  match arrow {
     :left => @forward = Forward.of(@forward - 1) else @forward
     :right => @forward = Forward.of(@forward + 1) else @forward
     :down => @upward = Upward.of(@upward - 1) else @upward

@@ -1,5 +1,6 @@
 // Generated games, for the tests of the coach to start from.
-import ./flight { Aim, Direction }
+import ./arrow { Arrow }
+import ./flight { Aim }
 import ./players { set_aim }
 import ./relay { set_hasty_arrow }
 import ./screen { Passes, Screen }
@@ -7,7 +8,7 @@ import ./screen { Passes, Screen }
 type BirdGap = Int where 100 <= it <= 3000
 
 // A game in which the egg is held. Its boughs may be bouncing, or the bird may have been let close.
-pub data Game { seed: Int, passes: Passes, bird_gap: BirdGap?, aim: Aim, hasty_arrow: Direction? }
+pub data Game { seed: Int, passes: Passes, bird_gap: BirdGap?, aim: Aim, hasty_arrow: Arrow? }
 
 pub fn Game.screen(self, size: (Int, Int) = (80, 24)) -> Screen {
   var screen = Screen(size, @seed)

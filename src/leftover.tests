@@ -1,5 +1,6 @@
 // Which presses are leftovers, and that they change nothing. Hasty forecasts are in coach.tests.
-import ./flight { Aim, Direction }
+import ./arrow { Arrow }
+import ./flight { Aim }
 import ./monkey { Monkey }
 import ./screen { Screen, down, key_for, left, right, seed_7, up }
 
@@ -135,9 +136,9 @@ test "a leftover that arrives just as tick 15 is due counts at tick 15" {
 
 // The slow model follows the words of the rule in NOTES.md. It keeps each aiming press, with its
 // tick.
-type Model { now: Int = 0, aiming_presses: List<(Direction, Int)> = [], thrown_at: Int? = none }
+type Model { now: Int = 0, aiming_presses: List<(Arrow, Int)> = [], thrown_at: Int? = none }
 
-fn Model.is_leftover(self, arrow: Direction) -> Bool {
+fn Model.is_leftover(self, arrow: Arrow) -> Bool {
   thrown_at = @thrown_at else return false
   (last_arrow, pressed_at) = @aiming_presses.last() else return false
   thrown_at - pressed_at <= 10 and 0 <= @now - thrown_at <= 14 and arrow == last_arrow
@@ -151,7 +152,7 @@ fn Twins.press(edit self, keys: Str) {
   @no_leftovers.press(keys)
 }
 
-fn Twins.steer(edit self, arrow: Direction) {
+fn Twins.steer(edit self, arrow: Arrow) {
   if @model.is_leftover(arrow) { return @all_keys.press(key_for(arrow)) }
   before = @all_keys.app.relay
   var aim = copy before.aim, troop = copy before.troop
@@ -180,13 +181,13 @@ fn Twins.tick(edit self) {
 }
 
 type Ticks = Int where 1 <= it <= 16
-type Move = arrow(Direction) | throw | wait(Ticks) | pause(Direction) | land | restart
+type Move = arrow(Arrow) | throw | wait(Ticks) | pause(Arrow) | land | restart
 type Moves = List<Move> where it.size <= 3
 type Hesitation = Int where 9 <= it <= 12
 
 // A round may aim with its arrow, and then taps it on every tick from 0 to 15 of the flight, so
 // that it meets both limits. Its other moves may be anything.
-data Round { arrow: Direction, is_aimed: Bool, hesitation: Hesitation?, others: [Moves; 3] }
+data Round { arrow: Arrow, is_aimed: Bool, hesitation: Hesitation?, others: [Moves; 3] }
 
 fn Round.moves(self) -> List<Move> {
   var moves = copy @others[0]

@@ -1,5 +1,6 @@
 // Reads the marks back from the screen: first the receiver's, and then the high egg's.
-import ./flight { Aim, Direction }
+import ./arrow { Arrow }
+import ./flight { Aim }
 import ./players { aim_at, set_aim, taunt_the_bird }
 import ./screen { Columns, Passes, Rows, Screen, down, left, right, up }
 import ./screenshot { Screenshot, cap, fur, gold, shell_shadow }
@@ -282,7 +283,7 @@ test "in any game and on any terminal, the egg is marked just when it flies abov
   rows: Rows,
   passes: Passes,
   aim: Aim,
-  keys: [Direction; 4],
+  keys: [Arrow; 4],
   ticks: Ticks,
 ) {
   var screen = Screen((columns, rows), seed)
@@ -296,7 +297,7 @@ test "in any game and on any terminal, the egg is marked just when it flies abov
 }
 
 // Checks the mark before a throw, and a while after each of the catcher's keys.
-fn Screen.sample_egg_marks(edit self, aim: Aim, keys: [Direction], ticks: Ticks) {
+fn Screen.sample_egg_marks(edit self, aim: Aim, keys: [Arrow], ticks: Ticks) {
   set_aim(edit @app.relay, aim)
   _ = @expect_true_egg_mark()
   @press(" ")

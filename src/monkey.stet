@@ -1,7 +1,7 @@
 // A capuchin on its own bough. It can run along it, leap from it and press it down, but it never
 // leaves it for another, and never falls off.
+import ./arrow { Arrow }
 import ./bough { Bough, deepest_sag }
-import ./flight { Direction }
 import ./motion { Vector, approach, per_tick }
 
 pub const run_speed = 4000
@@ -72,8 +72,8 @@ pub fn Monkey.can_reach(self, point: Vector) -> Bool {
 
 pub fn Monkey.is_pressing(self) -> Bool { @press_ticks_left > 0 }
 
-pub fn Monkey.steer(edit self, direction: Direction) {
-  match direction {
+pub fn Monkey.steer(edit self, arrow: Arrow) {
+  match arrow {
     :left => @pace = if @pace is :right { :still } else { :left }
     :right => @pace = if @pace is :left { :still } else { :right }
     :up => @leap()

@@ -1,6 +1,7 @@
 // Most of these play a catch through the view, and read its reason from the bottom line.
+import ./arrow { Arrow }
 import ./facts { is_true_of }
-import ./flight { Aim, Direction }
+import ./flight { Aim }
 import ./monkey { would_pass_tip }
 import ./motion { Vector }
 import ./players { aim_at, set_aim }
@@ -79,8 +80,8 @@ test "a ↓ that aims isn't a good dip, even if the egg was caught before its wi
 
 test "a catcher who dips or leaps too fast isn't told that the egg climbed or fell hard" {
   (aim, key, false_words) = each(
-    (Aim { forward: 22, upward: 8 }, Direction.down, "It was climbing"),  // It falls at 1 m/s.
-    (Aim { forward: 22, upward: 13 }, Direction.up, "It fell hard"),      // It's still rising.
+    (Aim { forward: 22, upward: 8 }, Arrow.down, "It was climbing"),  // It falls at 1 m/s.
+    (Aim { forward: 22, upward: 13 }, Arrow.up, "It fell hard"),      // It's still rising.
   )
 
   var screen = Screen(seed: 5)
@@ -111,7 +112,7 @@ type Ticks = Int where 0 <= it <= 30
 test "whatever I'm told about a crack is true of the egg and of my monkey" (
   across: Speed,
   upward: Speed,
-  keys: [Direction; 2],
+  keys: [Arrow; 2],
   ticks: Ticks,
 ) {
   var screen = Screen()
@@ -161,7 +162,7 @@ type Lead = Int where 1000 <= it <= 5500
 type RunOffset = Int where -35 <= it <= 6
 type DipOffset = Int where -2 <= it <= 6
 type Tick = Int where 0 <= it <= 90
-type Strays = List<(Tick, Direction)> where it.size <= 3
+type Strays = List<(Tick, Arrow)> where it.size <= 3
 
 // The cued keys come this many ticks after their windows open, and stray ones may come at any time.
 data Attempt { is_long: Bool, lead: Lead, run: RunOffset, dip: DipOffset, strays: Strays }

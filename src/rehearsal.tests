@@ -1,4 +1,5 @@
-import ./flight { Aim, Direction }
+import ./arrow { Arrow }
+import ./flight { Aim }
 import ./games { Game }
 import ./players { play_for_real, set_aim, throw_and_catch }
 import ./relay { send_fast_bird, set_hasty_arrow }
@@ -21,7 +22,7 @@ test "seed 7's first aim is dropped by standing still, and free with the right k
 test "a rehearsal ignores a leftover for just as long as the real throw does" {
   var relay = Relay.new(7)
   set_aim(edit relay, Aim { forward: 24, upward: 13 })
-  set_hasty_arrow(edit relay, each(none, some(Direction.right), some(:down)))
+  set_hasty_arrow(edit relay, each(none, some(Arrow.right), some(:down)))
   presses = Presses { run: each(0, 14, 15), dip: each(0, 14, 15) }
   expect Rehearsal.of(relay)?.play(presses) == play_for_real(relay, presses)
 }

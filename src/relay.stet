@@ -1,7 +1,8 @@
 // One run of the game: who has the egg, who the player is, and what a throw and a catch do.
 import random
+import ./arrow { Arrow }
 import ./bird { Bird }
-import ./flight { Aim, Direction, Flight }
+import ./flight { Aim, Flight }
 import ./monkey { Monkey }
 import ./motion { Vector, meter }
 import ./shell { Shell, catch_damage }
@@ -27,7 +28,7 @@ pub type Egg = held | flying(Flight) | lost(Loss, Vector)
 pub data Catch { egg: Vector, catcher: Vector, damage: Size, was_out_of_branch: Bool = false }
 
 // An arrow that aimed, and the ticks for which the egg has been held and has flown since.
-data AimingPress { arrow: Direction, ticks_held: Size = 0, ticks_flown: Size = 0 }
+data AimingPress { arrow: Arrow, ticks_held: Size = 0, ticks_flown: Size = 0 }
 
 pub type Relay {
   pub readonly troop: List<Monkey>,
@@ -152,40 +153,40 @@ pub fn Relay.plan(self) -> Plan? {
 
 // Returns the first tick of the flight at which this arrow works. While the egg is held, that's for
 // a throw made now.
-pub fn Relay.works_from(self, direction: Direction) -> Size {
+pub fn Relay.works_from(self, arrow: Arrow) -> Size {
   press = @last_press else return 0
-  if press.arrow == direction and press.ticks_held <= hasty_ticks { leftover_ticks } else { 0 }
+  if press.arrow == arrow and press.ticks_held <= hasty_ticks { leftover_ticks } else { 0 }
 }
 
 // A leftover is one more aiming tap, which slipped in just after a hasty throw.
-pub fn Relay.is_leftover(self, direction: Direction) -> Bool {
+pub fn Relay.is_leftover(self, arrow: Arrow) -> Bool {
   claim result
     == (@egg is :flying(_)
       and @last_press is some(last)
-      and last.arrow == direction
+      and last.arrow == arrow
       and last.ticks_held <= 10
       and last.ticks_flown <= 14)
 
   press = @last_press else return false
-  @egg is :flying(_) and press.ticks_flown < @works_from(direction)
+  @egg is :flying(_) and press.ticks_flown < @works_from(arrow)
 }
 
 // These return what an arrow that works makes of the aim and of a catcher. Only the claims use
 // them.
-fn nudged(aim: Aim, direction: Direction) -> Aim {
+fn nudged(aim: Aim, arrow: Arrow) -> Aim {
   var after = copy aim
-  after.nudge(direction)
+  after.nudge(arrow)
   after
 }
 
-fn steered(catcher: Monkey, direction: Direction) -> Monkey {
+fn steered(catcher: Monkey, arrow: Arrow) -> Monkey {
   var after = copy catcher
-  after.steer(direction)
+  after.steer(arrow)
   after
 }
 
 // An arrow aims while the egg is held. While it flies, any but a leftover moves the catcher.
-pub fn Relay.steer(edit self, direction: Direction) {
+pub fn Relay.steer(edit self, arrow: Arrow) {
   claim @egg == old @egg and @bird == old @bird
   claim if @egg is not :held { @aim == old @aim }
 
@@ -195,21 +196,20 @@ pub fn Relay.steer(edit self, direction: Direction) {
   claim every i in 0..@troop.size { i == @player or @troop[i] == (old @troop)[i] }
 
   // A leftover changes nothing, and any other arrow works at once.
-  claim if (old self).is_leftover(direction) { identical(self, old self) }
-  claim if @egg is :held { @aim == nudged(old @aim, direction) }
-  claim if @egg is :flying(_) and not (old self).is_leftover(direction) {
-    @troop[@player] == steered((old @troop)[@player], direction)
+  claim if (old self).is_leftover(arrow) { identical(self, old self) }
+  claim if @egg is :held { @aim == nudged(old @aim, arrow) }
+  claim if @egg is :flying(_) and not (old self).is_leftover(arrow) {
+    @troop[@player] == steered((old @troop)[@player], arrow)
   }
 
-  claim @last_press
-    == if @egg is :held { some(AimingPress { arrow: direction }) } else { old @last_press }
+  claim @last_press == if @egg is :held { some(AimingPress { arrow }) } else { old @last_press }
 
   match @egg {
     :held => {
-      @aim.nudge(direction)
-      @last_press = AimingPress { arrow: direction }
+      @aim.nudge(arrow)
+      @last_press = AimingPress { arrow }
     }
-    :flying(_) => if not @is_leftover(direction) { @troop[@player].steer(direction) }
+    :flying(_) => if not @is_leftover(arrow) { @troop[@player].steer(arrow) }
     :lost(_, _) => {}
   }
 }

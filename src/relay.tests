@@ -7,7 +7,7 @@ import ./players {
 // fields.
 
 // Has a throw made now be hasty with this arrow, or not hasty at all, and leaves the aim alone.
-pub fn set_hasty_arrow(edit relay: Relay, hasty_arrow: Direction?) {
+pub fn set_hasty_arrow(edit relay: Relay, hasty_arrow: Arrow?) {
   relay.last_press = hasty_arrow.map(arrow => AimingPress { arrow })
 }
 
@@ -143,7 +143,7 @@ test "arrows move the catcher, and not the aim, while the egg flies" {
 }
 
 test "the last aiming arrow is ignored at ticks 0 to 14 of a throw made within 10 ticks of it" {
-  (aimed, pressed) = (each(Direction.all), each(Direction.all))
+  (aimed, pressed) = (each(Arrow.all), each(Arrow.all))
   (ticks_held, ticks_flown) = (each(0, 10, 11), each(0, 14, 15))
   var relay = Relay.new(7)
   relay.steer(aimed)
@@ -159,9 +159,9 @@ test "arrows change only the aim while the egg is held, at the start or after a 
   var relay = Relay.new(1)
   if each(false, true) { pass_running(edit relay) }
   var steered = copy relay, aim = copy relay.aim
-  direction = each(Direction.all)
-  steered.steer(direction)
-  aim.nudge(direction)
+  arrow = each(Arrow.all)
+  steered.steer(arrow)
+  aim.nudge(arrow)
   wait(edit relay, 1)
   wait(edit steered, 1)
   expect steered.egg is :held and steered.troop == relay.troop
@@ -173,7 +173,7 @@ test "arrows do nothing once the egg is lost" {
   set_aim(edit relay, Aim { forward: 4, upward: 0 })
   throw_and_catch(edit relay, :stand)
   var steered = copy relay
-  steered.steer(each(Direction.all))
+  steered.steer(each(Arrow.all))
   expect steered.egg is :lost(_, _) and steered.troop == relay.troop and steered.aim == relay.aim
 }
 
@@ -253,7 +253,7 @@ test "a catch costs by how fast the egg moves as a running catcher sees it" {
 }
 
 // Throws, gives the catcher one tick after each of these keys, and has the egg fall into its hands.
-fn Relay.is_out_of_branch_after(edit self, keys: [Direction]) -> Bool {
+fn Relay.is_out_of_branch_after(edit self, keys: [Arrow]) -> Bool {
   @throw()
   for key in keys {
     @steer(key)
@@ -275,7 +275,7 @@ fn with_receiver_at_tip() -> Relay {
 }
 
 test "a catcher is out of branch just if the tip stopped its run, and it has stayed there" {
-  (keys, is_out): (List<Direction>, Bool) = each(
+  (keys, is_out): (List<Arrow>, Bool) = each(
     ([], false),
     ([:right], true),
     ([:right, :up], true),
@@ -443,10 +443,10 @@ test "wherever the last catch was made, some throw reaches the next monkey" (
 }
 
 type Lead = Int where 0 <= it <= 4000
-type Move = steer(Direction) | throw | wait(Ticks)
+type Move = steer(Arrow) | throw | wait(Ticks)
 type Ticks = Int where 1 <= it <= 40
 
-test "each tick gives every monkey just one step" (seed: Int, keys: List<Direction>) {
+test "each tick gives every monkey just one step" (seed: Int, keys: List<Arrow>) {
   var relay = Relay.new(seed)
   aim_at(edit relay, places: 1, lead: 0, forward: 16)
   relay.throw()
@@ -470,7 +470,7 @@ test "no mashing of keys throws a monkey to the ground or out of the forest" (
   relay.throw()
   for move in moves {
     match move {
-      :steer(direction) => relay.steer(direction)
+      :steer(arrow) => relay.steer(arrow)
       :throw => relay.throw()
       :wait(ticks) => for _ in 0..ticks {
         relay.tick()

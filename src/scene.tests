@@ -1,5 +1,6 @@
 // Reads the picture back, and compares it with what happens in the game.
-import ./flight { Aim, Direction }
+import ./arrow { Arrow }
+import ./flight { Aim }
 import ./players { pass_and_rest, set_aim }
 import ./screen { Columns, Passes, Screen, right }
 import ./screenshot { Screenshot, feather, path_dot, wood }
@@ -95,7 +96,7 @@ test "in any game, the path is drawn where the egg will go, and the egg is drawn
   rows: TallRows,
   passes: Passes,
   aim: Aim,
-  key: Direction,
+  key: Arrow,
   ticks: Ticks,
 ) {
   var screen = Screen((columns, rows), seed)
@@ -141,7 +142,7 @@ test "the highlight is on whoever a throw would make the player" {
 test "the catcher is gold, and is drawn where it is, for as long as the egg flies" {
   var screen = Screen()
   screen.press(" ")
-  screen.app.relay.steer(each(Direction.all))
+  screen.app.relay.steer(each(Arrow.all))
   while screen.app.relay.egg is :flying(_) {
     shot = Screenshot(screen.render())
     (x, y) = screen.pixel_of(shot, screen.app.relay.troop[1].feet())

@@ -2,7 +2,8 @@
 import extra/term_ui as ui
 import extra/tui { Color, Frame }
 import ./app { App }
-import ./flight { Direction, Flight }
+import ./arrow { Arrow }
+import ./flight { Flight }
 import ./players { aim_at }
 import ./screenshot { Screenshot }
 import ./view { show }
@@ -12,7 +13,7 @@ pub const down = "\x1b[B"
 pub const left = "\x1b[D"
 pub const right = "\x1b[C"
 
-pub fn key_for(direction: Direction) -> Str { [left, right, up, down][Int(direction)] }
+pub fn key_for(arrow: Arrow) -> Str { [left, right, up, down][Int(arrow)] }
 
 pub type Screen {
   pub app: App,
@@ -149,7 +150,7 @@ type Lead = Int where 0 <= it <= 5500
 type Rest = Int where 0 <= it <= 20
 
 // The catcher runs under the egg, presses `last_key` as it arrives, and holds it for `rest` ticks.
-pub data Pass { is_long: Bool, lead: Lead, last_key: Direction, rest: Rest }
+pub data Pass { is_long: Bool, lead: Lead, last_key: Arrow, rest: Rest }
 pub type Passes = List<Pass> where it.size <= 4
 
 // A pass that loses the egg is taken back, so the egg is always held afterward.

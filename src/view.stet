@@ -2,14 +2,14 @@
 import extra/term_ui as ui
 import extra/tui { Key }
 import ./app { App }
+import ./arrow { Arrow }
 import ./bottom_line
-import ./flight { Direction }
 import ./help
 import ./scene
 import ./summary
 import ./top_line
 
-table arrow_for(direction: Direction) -> Key {
+table key_of(arrow: Arrow) -> Key {
   :left  => :left
   :right => :right
   :up    => :up
@@ -34,8 +34,8 @@ pub fn show(edit app: App, has_color: Bool) {
 
 fn play(edit app: App) {
   if ui.every("tick", app.time_per_tick()) { app.tick() }
-  for direction in Direction.all {
-    if ui.is_pressed(arrow_for(direction)) { app.steer(direction) }
+  for arrow in Arrow.all {
+    if ui.is_pressed(key_of(arrow)) { app.steer(arrow) }
   }
 
   if ui.is_pressed(:char(' ')) { app.throw() }

@@ -1,9 +1,10 @@
-import ./flight { Aim, Direction }
+import ./arrow { Arrow }
+import ./flight { Aim }
 import ./games { Game }
 import ./players { pumped_leap, set_aim }
 import ./relay { Relay, send_fast_bird, set_hasty_arrow }
 
-fn first_throw(aim: Aim, hasty_arrow: Direction? = none) -> Rehearsal {
+fn first_throw(aim: Aim, hasty_arrow: Arrow? = none) -> Rehearsal {
   var relay = Relay.new(7)
   set_aim(edit relay, aim)
   set_hasty_arrow(edit relay, hasty_arrow)
@@ -105,7 +106,7 @@ test "the search agrees with trying them all, whichever keys are best" {
 
 test "a hasty throw's way is the best of them all, and never has a window on a leftover" {
   set_time_limit(120s)
-  arrow = each(Direction.right, :down)
+  arrow = each(Arrow.right, :down)
   var changed_ways = 0
   for forward in 18..=28 by 2 {
     for upward in -2..=14 by 2 {

@@ -1,13 +1,13 @@
 // Times the coach's forecast for every aim, from a holder who's leaping off a bouncing bough. Those
 // flights are the longest, and so the slowest to search. A hasty throw has fewer safe ways to rule
 // the rest out, so each aim is timed after a tap of each arrow.
+import /src/arrow { Arrow }
 import /src/coach { Coach }
-import /src/flight { Direction }
 import /src/motion { ticks_per_second }
 import /src/relay { Relay }
 
-fn press(edit relay: Relay, direction: Direction, times: Int) {
-  for _ in 0..times { relay.steer(direction) }
+fn press(edit relay: Relay, arrow: Arrow, times: Int) {
+  for _ in 0..times { relay.steer(arrow) }
 }
 
 // The catcher pumps its bough, and meets the hardest throw in a running leap.
@@ -48,7 +48,7 @@ fn main() {
   var relay = pumped_leap()
   for _ in 4..=28 {
     for _ in -4..=28 {
-      for arrow in Direction.all {
+      for arrow in Arrow.all {
         var tapped = copy relay
         tapped.steer(arrow)
         if not is_within_a_tick(tapped) {
