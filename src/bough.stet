@@ -1,4 +1,4 @@
-// A branch that works as a damped spring.
+// A tree's branch, which works as a damped spring. Only the words that a player reads say "branch".
 import ./motion { Vector, meter, per_tick }
 
 // The spring's pull for each millimeter of bend. A lower one dips further and swings more slowly.

@@ -33,7 +33,7 @@ table cause(slip: Slip, was_egg_faster: Bool) -> Reason {
 // Names the tip of the bough or else the larger part of the mismatch, so that the player knows what
 // to try next.
 fn reason_for(last: Catch) -> Reason {
-  if last.was_out_of_branch { return :stopped_at_tip }
+  if last.was_stopped_at_tip { return :stopped_at_tip }
   slip = last.egg.minus(last.catcher)
   if slip.x.abs() >= slip.y.abs() {
     cause(if slip.x > 0 { :forward } else { :backward }, last.egg.x.abs() > last.catcher.x.abs())

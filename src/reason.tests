@@ -137,7 +137,7 @@ fn Screen.line(edit self, has_coach: Bool) -> Text {
 }
 
 // What a player could see of a flight.
-data Seen { is_out_of_branch: Bool = false, had_good_dip: Bool = false }
+data Seen { is_stopped_at_tip: Bool = false, had_good_dip: Bool = false }
 
 // Lets the flight end. A cue can only turn `good` at a key, so it's read at just those ticks.
 fn Screen.watch_flight(edit self, key_ticks: [Int]) -> Seen {
@@ -147,10 +147,10 @@ fn Screen.watch_flight(edit self, key_ticks: [Int]) -> Seen {
       seen.had_good_dip = @line(has_coach: true).contains("↓ good")
     }
 
-    if would_pass_tip(@app.relay.troop[@app.relay.player]) { seen.is_out_of_branch = true }
+    if would_pass_tip(@app.relay.troop[@app.relay.player]) { seen.is_stopped_at_tip = true }
     @tick()
     catcher = @app.relay.troop[@app.relay.player]
-    if catcher.x < catcher.bough.tip_x() { seen.is_out_of_branch = false }
+    if catcher.x < catcher.bough.tip_x() { seen.is_stopped_at_tip = false }
   }
 
   seen
@@ -183,7 +183,7 @@ fn Screen.expect_fair_reason(edit self, seen: Seen, is_wide: Bool, has_coach: Bo
   last = @app.relay.last_catch else panic("the egg was caught")
   if last.damage == 0 {
     expect line.trim_suffix("  Arrows aim, Space throws.").ends_with("A gentle catch!")
-  } else if seen.is_out_of_branch {
+  } else if seen.is_stopped_at_tip {
     expect line.contains("Crack! +{last.damage}. You ran out of branch.")
   } else {
     expect not line.contains("branch") and is_true_of(line, last.egg, last.catcher)

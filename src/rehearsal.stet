@@ -92,40 +92,41 @@ fn damage_if_caught(catcher: Monkey, egg: Flight) -> Size? {
 
 pub data Sample { presses: Presses, damage: Size }
 
-data Branch { presses: Presses, catcher: Monkey }
+// One line of play in a survey: the keys pressed so far, and what they've made of the catcher.
+data Fork { presses: Presses, catcher: Monkey }
 
 // Tries each key at every multiple of `step` from tick `first` on, or not at all, and returns the
-// presses that catch the egg, as `play` would find them. It branches at each press, so the ticks
+// presses that catch the egg, as `play` would find them. It forks at each press, so the ticks
 // before it are played once.
 pub fn Rehearsal.survey(self, first: Int, step: Int) -> List<Sample> {
-  var branches: List<Branch> = [Branch { presses: Presses {}, catcher: @catcher }]
+  var forks: List<Fork> = [Fork { presses: Presses {}, catcher: @catcher }]
   var samples = List<Sample>()
   for tick, egg in @path[1..] {
-    if tick >= first and tick % step == 0 { @branch_out(edit branches, tick) }
-    for at in reverse 0..branches.size {
-      branches[at].catcher.tick()
-      damage = damage_if_caught(branches[at].catcher, egg) else continue
-      samples.push(Sample { presses: branches.swap_remove(at).presses, damage })
+    if tick >= first and tick % step == 0 { @add_forks(edit forks, tick) }
+    for at in reverse 0..forks.size {
+      forks[at].catcher.tick()
+      damage = damage_if_caught(forks[at].catcher, egg) else continue
+      samples.push(Sample { presses: forks.swap_remove(at).presses, damage })
     }
   }
 
   samples
 }
 
-// Adds the branches in which →, ↓ or both are pressed at this tick.
-fn Rehearsal.branch_out(self, edit branches: List<Branch>, tick: Int) {
-  var runners = branches.filter(branch => branch.presses.run is none)
+// Adds the forks in which →, ↓ or both are pressed at this tick.
+fn Rehearsal.add_forks(self, edit forks: List<Fork>, tick: Int) {
+  var runners = forks.filter(each => each.presses.run is none)
   for edit runner in runners {
     runner.presses.run = tick
     if not is_leftover(tick, @run_from) { runner.catcher.steer(:right) }
   }
 
-  branches.append(runners)
-  var dippers = branches.filter(branch => branch.presses.dip is none)
+  forks.append(runners)
+  var dippers = forks.filter(each => each.presses.dip is none)
   for edit dipper in dippers {
     dipper.presses.dip = tick
     if not is_leftover(tick, @dip_from) { dipper.catcher.steer(:down) }
   }
 
-  branches.append(dippers)
+  forks.append(dippers)
 }

@@ -23,9 +23,9 @@ pub type Loss = cracked | dropped | reclaimed
 // A held egg is in the player's hands, and nothing else records a holder, so there can't be two.
 pub type Egg = held | flying(Flight) | lost(Loss, Vector)
 
-// The velocities of the egg and its catcher as they met, what that cost, and whether the catcher
-// had run out of branch.
-pub data Catch { egg: Vector, catcher: Vector, damage: Size, was_out_of_branch: Bool = false }
+// The velocities of the egg and its catcher as they met, what that cost, and whether the tip of
+// its bough had stopped the catcher.
+pub data Catch { egg: Vector, catcher: Vector, damage: Size, was_stopped_at_tip: Bool = false }
 
 // An arrow that aimed, and the ticks for which the egg has been held and has flown since.
 data AimingPress { arrow: Arrow, ticks_held: Size = 0, ticks_flown: Size = 0 }
@@ -46,7 +46,7 @@ pub type Relay {
   // Each catch starts with none.
   last_press: AimingPress? = none,
   // The tip has stopped the catcher's run in the latest flight, and it hasn't moved away since.
-  is_out_of_branch: Bool = false,
+  is_stopped_at_tip: Bool = false,
   rng: random.Rng,
 }
   claim @player < @troop.size
@@ -227,7 +227,7 @@ pub fn Relay.throw(edit self) {
   @egg = :flying(plan.path[0])
   @player = plan.receiver
   @has_started = true
-  @is_out_of_branch = false
+  @is_stopped_at_tip = false
 }
 
 // Says what has to be true once the egg has flown this far, given the damage and score before.
@@ -256,9 +256,9 @@ pub fn Relay.tick(edit self) {
     == old @shell.cracks.size + if @shell.damage > old @shell.damage { 1 } else { 0 }
   claim @aim == old @aim
 
-  // A catch is only put down to the branch if the catcher made it at the tip.
+  // A catch is only put down to the tip if the catcher made it there.
   claim if old @egg is :flying(_) and @egg is :held and @last_catch is some(last) {
-    not last.was_out_of_branch or @troop[@player].x == @troop[@player].bough.tip_x()
+    not last.was_stopped_at_tip or @troop[@player].x == @troop[@player].bough.tip_x()
   }
 
   // The last aiming press gets one tick older, until a catch ends it.
@@ -317,8 +317,8 @@ fn Relay.fly_to(edit self, flight: Flight) {
   require @egg is :flying(_)
 
   catcher = @troop[@player]
-  @is_out_of_branch =
-    catcher.has_hit_tip or (@is_out_of_branch and catcher.x == catcher.bough.tip_x())
+  @is_stopped_at_tip =
+    catcher.has_hit_tip or (@is_stopped_at_tip and catcher.x == catcher.bough.tip_x())
   if catcher.can_reach(flight.position) { return @catch_egg(flight) }
   @egg = if flight.has_landed() { :lost(:dropped, flight.position) } else { :flying(flight) }
 }
@@ -333,7 +333,7 @@ fn Relay.catch_egg(edit self, flight: Flight) {
     egg: flight.velocity,
     catcher: catcher.velocity(),
     damage: catch_damage(difference),
-    was_out_of_branch: @is_out_of_branch,
+    was_stopped_at_tip: @is_stopped_at_tip,
   }
 
   @distance = max(@distance, catcher.x)

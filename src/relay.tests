@@ -253,7 +253,7 @@ test "a catch costs by how fast the egg moves as a running catcher sees it" {
 }
 
 // Throws, gives the catcher one tick after each of these keys, and has the egg fall into its hands.
-fn Relay.is_out_of_branch_after(edit self, keys: [Arrow]) -> Bool {
+fn Relay.is_stopped_at_tip_after(edit self, keys: [Arrow]) -> Bool {
   @throw()
   for key in keys {
     @steer(key)
@@ -261,7 +261,7 @@ fn Relay.is_out_of_branch_after(edit self, keys: [Arrow]) -> Bool {
   }
 
   deliver(edit self, Vector { x: 0, y: -3000 })
-  @last_catch?.was_out_of_branch else panic("the egg was caught")
+  @last_catch?.was_stopped_at_tip else panic("the egg was caught")
 }
 
 // Returns a run in which the second monkey is already at the tip of its bough.
@@ -285,19 +285,19 @@ test "a catcher is out of branch just if the tip stopped its run, and it has sta
   )
 
   var relay = with_receiver_at_tip()
-  expect relay.is_out_of_branch_after(keys) == is_out and relay.is_holding(1)
+  expect relay.is_stopped_at_tip_after(keys) == is_out and relay.is_holding(1)
 }
 
 test "the trunk's end of a bough isn't its tip" {
   var relay = Relay.new(1)
-  expect not relay.is_out_of_branch_after([:left]) and relay.is_holding(1)
+  expect not relay.is_stopped_at_tip_after([:left]) and relay.is_holding(1)
 }
 
 test "running out of branch in one flight doesn't count in a later one" {
   var relay = with_receiver_at_tip()
-  expect relay.is_out_of_branch_after([:right])
+  expect relay.is_stopped_at_tip_after([:right])
   relay.player = 0
-  expect not relay.is_out_of_branch_after([]) and relay.is_holding(1)
+  expect not relay.is_stopped_at_tip_after([]) and relay.is_holding(1)
 }
 
 test "a catch that's further back doesn't lower the score" {

@@ -107,7 +107,7 @@ fn has_room(intact: Set<Pixel>, start: Pixel, length: Int) -> Bool {
   reached.size >= length
 }
 
-// A crack grows from its end, or branches further back if that's hemmed in. It heads for where the
+// A crack grows from its end, or splits further back if that's hemmed in. It heads for where the
 // most shell is left, which keeps it thin, and away from the rim and from other cracks.
 fn next_pixel(crack: [Pixel], intact: Set<Pixel>, edit rng: random.Rng) -> Pixel? {
   claim if result is some(pixel) { intact.has(pixel) }
